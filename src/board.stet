@@ -1,0 +1,132 @@
+// Reads a board's file, and checks that it makes sense. Whether its copper joins up is left to the
+// route module.
+import json { Json }
+import ./geometry { Depth, Millimeters, Point, Segment }
+
+pub type Name = Text
+  where not it.is_blank() and not it.chars.any(c => c.is_unsafe_to_print()),
+    "can't be blank or have control characters"
+
+pub type Picoseconds = Decimal(3)
+pub type GivenDelay = Picoseconds where 0 <= it <= 1_000_000
+
+pub data Layer { name: Name, depth: Depth }
+pub data Signal { name: Name, sender: Point, receiver: Point, segments: List<Segment> }
+pub data Group { name: Name, tolerance: GivenDelay, signals: List<Signal> }
+pub data Board { layers: List<Layer>, groups: List<Group> }
+
+// A mistake in one of the user's files.
+pub data Invalid { message: Text }
+
+type Offset = Millimeters where -1000 <= it <= 1000
+type Distance = Millimeters where 0 <= it <= 1000
+
+data BoardFile { layer_depths_mm: Map<Text, Distance>, groups: List<GroupEntry> }
+BoardFile is Json
+
+// Only the older checker uses tolerance_mm.
+data GroupEntry {
+  name: Name,
+  tolerance_mm: Distance,
+  tolerance_ps: GivenDelay,
+  signals: List<SignalEntry>,
+}
+
+data SignalEntry {
+  name: Name,
+  sender: PadEntry,
+  receiver: PadEntry,
+  traces: List<TraceEntry> = [],
+  vias: List<ViaEntry> = [],
+}
+
+data PadEntry { layer: Name, at: [Offset; 2] }
+data TraceEntry { layer: Name, from: [Offset; 2], to: [Offset; 2] }
+data ViaEntry { at: [Offset; 2], from: Name, to: Name }
+
+pub fn Board.read(source: [u8]) -> Board {
+  file = json.decode_strict<BoardFile>(source) catch e { fail Invalid { message: "{e}" } }
+  layers = read_layers(file.layer_depths_mm)
+
+  // A file with nothing to check mustn't look like a board that passed.
+  if file.groups.is_empty() { fail Invalid { message: "there are no groups" } }
+  refuse_repeats("groups", file.groups.map(group => group.name))
+  refuse_repeats("signals", file.groups.flat_map(group => group.signals.map(signal => signal.name)))
+
+  groups = file.groups.map(group => read_group(group, layers))
+  Board { layers, groups }
+}
+
+pub fn depth_of(layers: [Layer], name: Str) -> Depth? {
+  layers.first_where(layer => layer.name == name)?.depth
+}
+
+pub fn name_at(layers: [Layer], depth: Depth) -> Str {
+  layer = layers.first_where(each => each.depth == depth) else panic("copper ends on a layer")
+  layer.name
+}
+
+fn read_layers(depths: Map<Text, Distance>) -> List<Layer> {
+  var layers = List<Layer>()
+  for key, distance in depths {
+    name = Name.of(key)
+      else fail Invalid { message: "a layer's name is blank or has control characters" }
+    if layers.first_where(layer => layer.depth == distance.units) is some(other) {
+      fail Invalid { message: "layers {other.name} and {name} have the same depth" }
+    }
+
+    layers.push(Layer { name, depth: distance.units })
+  }
+
+  layers
+}
+
+fn refuse_repeats(kind: Str, names: [Name]) {
+  var seen = Set<Text>()
+  for name in names {
+    if seen.has(name) { fail Invalid { message: "two {kind} are named {name}" } }
+    seen.add(name)
+  }
+}
+
+fn read_group(entry: GroupEntry, layers: [Layer]) -> Group {
+  if entry.signals.is_empty() {
+    fail Invalid { message: "group {entry.name} has no signals" }
+  }
+
+  signals = entry.signals.map(signal => read_signal(signal, layers) catch e {
+    fail Invalid { message: "signal {signal.name}: {e.message}" }
+  })
+
+  Group { name: entry.name, tolerance: entry.tolerance_ps, signals }
+}
+
+fn read_signal(entry: SignalEntry, layers: [Layer]) -> Signal {
+  sender = point_on(layers, entry.sender.layer, entry.sender.at)
+  receiver = point_on(layers, entry.receiver.layer, entry.receiver.at)
+  if sender == receiver {
+    fail Invalid { message: "the sender and receiver are at one place" }
+  }
+
+  var segments = List<Segment>()
+  for trace in entry.traces {
+    from = point_on(layers, trace.layer, trace.from)
+    segments.push(Segment { from, to: point_on(layers, trace.layer, trace.to) })
+  }
+
+  for via in entry.vias {
+    if via.from == via.to {
+      fail Invalid { message: "a via goes from {via.from} to itself" }
+    }
+
+    from = point_on(layers, via.from, via.at)
+    segments.push(Segment { from, to: point_on(layers, via.to, via.at) })
+  }
+
+  Signal { name: entry.name, sender, receiver, segments }
+}
+
+fn point_on(layers: [Layer], layer: Str, at: [Offset; 2]) -> Point {
+  depth = depth_of(layers, layer) else fail Invalid { message: "there's no layer named {layer}" }
+  Point { x: at[0].units, y: at[1].units, depth }
+}

@@ -1,0 +1,72 @@
+const group = """
+  \{"name": "bus", "tolerance_mm": 0.5, "tolerance_ps": 2.5, "signals": [\{
+    "name": "A",
+    "sender": \{"layer": "top", "at": [0, 0]},
+    "receiver": \{"layer": "bottom", "at": [1.5, -0.000001]},
+    "traces": [\{"layer": "top", "from": [0, 0], "to": [1.5, -0.000001]}],
+    "vias": [\{"at": [1.5, -0.000001], "from": "top", "to": "bottom"}]
+  }]}
+  """
+
+fn board_with(groups: Str) -> Text {
+  `{"layer_depths_mm": {"top": 0, "bottom": 1.6}, "groups": [` + groups + "]}"
+}
+
+fn refusal(source: Str) -> Text {
+  _ = Board.read(source) catch e { return e.message }
+  "accepted"
+}
+
+fn refusal_after(before: Str, after: Str) -> Text {
+  refusal(board_with(group).replace(before, after))
+}
+
+test "traces and vias become segments, to the nanometer" {
+  sender = Point { x: 0, y: 0, depth: 0 }
+  corner = Point { x: 1_500_000, y: -1, depth: 0 }
+  receiver = Point { ..corner, depth: 1_600_000 }
+  segments: List<Segment> = [
+    Segment { from: sender, to: corner },
+    Segment { from: corner, to: receiver },
+  ]
+
+  signal = Signal { name: "A", sender, receiver, segments }
+  expect Board.read(board_with(group)).groups
+    == [Group { name: "bus", tolerance: 2.5, signals: [signal] }]
+}
+
+test "a board with nothing to check is refused" {
+  expect refusal(board_with("")) == "there are no groups"
+  expect refusal(board_with(`{"name": "bus", "tolerance_mm": 0, "tolerance_ps": 0, "signals": []}`))
+    == "group bus has no signals"
+}
+
+test "names have to be printable and distinct" {
+  expect refusal(board_with("{group}, {group}")) == "two groups are named bus"
+  expect refusal(board_with("{group}, {group.replace("bus", "other")}"))
+    == "two signals are named A"
+  expect refusal_after(`"A"`, `"A\n"`).contains("can't be blank or have control characters")
+  expect refusal_after(`"top": 0`, `" ": 0`) == "a layer's name is blank or has control characters"
+}
+
+test "copper has to be somewhere that makes sense" {
+  expect refusal_after("1.6", "0") == "layers top and bottom have the same depth"
+  expect refusal_after(`"to": "bottom"`, `"to": "side"`) == "signal A: there's no layer named side"
+  expect refusal_after(`"to": "bottom"`, `"to": "top"`) == "signal A: a via goes from top to itself"
+  expect refusal_after(`"bottom", "at": [1.5, -0.000001]`, `"top", "at": [0, 0]`)
+    == "signal A: the sender and receiver are at one place"
+}
+
+test "a misspelled field or a number that doesn't fit is refused with its place" {
+  expect refusal_after("vias", "via").contains("line 6: via isn't allowed here")
+  expect refusal_after(`"at": [0, 0]`, `"at": [1000.1, 0]`).contains("sender.at[0]")
+  expect refusal_after(`"at": [0, 0]`, `"at": [0, 0.0000001]`).contains("sender.at[1]")
+  expect refusal_after("2.5", "-1").contains("tolerance_ps")
+}
+
+test "damaged input is read or refused, without a panic" (position: u16, new_byte: u8?) {
+  var source = board_with(group).into_bytes()
+  index = Int(position) % source.size
+  if new_byte is some(byte) { source[index] = byte } else { source.truncate(index) }
+  _ = Board.read(source) catch _ { return }
+}
