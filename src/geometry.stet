@@ -12,3 +12,128 @@ pub Point is Ordered
 
 pub data Segment { from: Point, to: Point }
 pub Segment is Ordered
+
+type Span = Int where -2_000_000_000 <= it <= 2_000_000_000
+type DepthSpan = Int where -1_000_000_000 <= it <= 1_000_000_000
+data Vector { x: Span, y: Span, depth: DepthSpan }
+
+const origin = Point { x: 0, y: 0, depth: 0 }
+
+fn Point.minus(self, other: Point) -> Vector {
+  Vector { x: @x - other.x, y: @y - other.y, depth: @depth - other.depth }
+}
+
+fn Vector.cross(self, other: Vector) -> [Int; 3] {
+  [
+    @y * other.depth - @depth * other.y,
+    @depth * other.x - @x * other.depth,
+    @x * other.y - @y * other.x,
+  ]
+}
+
+// The distance in nanometers, rounded down.
+pub fn Point.distance_to(self, other: Point) -> Size {
+  gap = other.minus(self)
+  (gap.x * gap.x + gap.y * gap.y + gap.depth * gap.depth).isqrt()
+}
+
+// The same segment, starting from its lesser end.
+pub fn Segment.oriented(self) -> Segment {
+  if @from <= @to { self } else { Segment { from: @to, to: @from } }
+}
+
+// A straight stretch of copper that's as long as it can be, however many segments drew it. Along
+// one line, comparing points says which comes first.
+pub data Run { from: Point, to: Point } where from < to
+
+// Two oriented segments lie on one line exactly when their Lines are equal.
+data Line { step: Vector, moment: [Int; 3] }
+
+fn line_through(run: Run) -> Line {
+  along = run.vector()
+  steps = along.x.gcd(along.y).gcd(along.depth)
+  step = Vector { x: along.x / steps, y: along.y / steps, depth: along.depth / steps }
+  Line { step, moment: run.from.minus(origin).cross(step) }
+}
+
+// Joins the segments that overlap or meet end to end on one line, and leaves out those with no
+// length. The runs are in order of their starts.
+pub fn runs_of(segments: [Segment]) -> List<Run> {
+  var runs = List<Run>(), latest_on_line = Map<Line, Size>()
+  for segment in segments.map(each => each.oriented()).sorted() {
+    if segment.from == segment.to { continue }
+
+    run = Run { from: segment.from, to: segment.to }
+    line = line_through(run)
+    if latest_on_line.get(line) is some(latest) and run.from <= runs[latest].to {
+      if runs[latest].to < run.to { runs[latest] = Run { from: runs[latest].from, to: run.to } }
+    } else {
+      latest_on_line[line] = runs.size
+      runs.push(run)
+    }
+  }
+
+  runs
+}
+
+fn Run.vector(self) -> Vector { @to.minus(@from) }
+
+pub fn Run.has(self, point: Point) -> Bool {
+  @from <= point <= @to and @vector().cross(point.minus(@from)) == [0, 0, 0]
+}
+
+// A part of a nanometer, in its lowest terms.
+data Fraction { numerator: Int = 0, denominator: Int = 1 }
+
+// An exact place, which may be between whole nanometers, as where two slanted traces cross. `point`
+// is that place rounded down.
+pub type Spot { pub readonly point: Point, x_excess: Fraction, y_excess: Fraction }
+
+pub fn Spot.at(point: Point) -> Spot {
+  Spot { point, x_excess: Fraction {}, y_excess: Fraction {} }
+}
+
+// Where two runs touch or cross. Parallel runs never do, since `runs_of` would have joined them.
+pub fn Run.meeting(self, other: Run) -> Spot? {
+  if not @is_near(other) { return none }
+
+  along = @vector()
+  between = other.from.minus(@from)
+  normal = along.cross(other.vector())
+  axis = try normal.find_where(size => size != 0)
+
+  // Lines can only meet if they're in one plane.
+  if i128(between.x) * normal[0] + i128(between.y) * normal[1] + i128(between.depth) * normal[2]
+      != 0 {
+    return none
+  }
+
+  // They meet `part / whole` of the way along this run, and `other_part / whole` along the other.
+  whole = normal[axis].abs()
+  part = between.cross(other.vector())[axis] * normal[axis].sign()
+  other_part = between.cross(along)[axis] * normal[axis].sign()
+  if not (0 <= part <= whole and 0 <= other_part <= whole) { return none }
+
+  (x, x_excess) = share(along.x, part, whole)
+  (y, y_excess) = share(along.y, part, whole)
+  (depth, _) = share(along.depth, part, whole)  // One of the two is a trace, so this is exact.
+  point = Point { x: @from.x + x, y: @from.y + y, depth: @from.depth + depth }
+  Spot { point, x_excess, y_excess }
+}
+
+// A quick test that rules out most pairs of runs.
+fn Run.is_near(self, other: Run) -> Bool {
+  min(@from.y, @to.y) <= max(other.from.y, other.to.y)
+    and min(other.from.y, other.to.y) <= max(@from.y, @to.y)
+}
+
+// Returns `span * part / whole`, as whole nanometers and what's left over.
+fn share(span: Span, part: Int, whole: Int) -> (Int, Fraction) {
+  require 0 <= part <= whole, whole > 0
+
+  scaled = i128(span) * part
+  left_over = Int(scaled.floor_mod(whole))
+  common = left_over.gcd(whole)
+  excess = Fraction { numerator: left_over / common, denominator: whole / common }
+  (Int(scaled.floor_div(whole)), excess)
+}
