@@ -1,0 +1,92 @@
+import random
+import ./geometry { Coordinate, Depth }
+
+fn at(x: Coordinate, y: Coordinate, depth: Depth = 0) -> Point { Point { x, y, depth } }
+
+fn path(points: [Point]) -> List<Segment> { Route { corners: copy points }.legs() }
+
+fn through(corners: [Point]) -> Connection { :routed(Route { corners: copy corners }) }
+
+// Traces from (0, 0) to (10, 0).
+fn across(segments: [Segment]) -> Connection { trace_route(at(0, 0), at(10, 0), segments) }
+
+const straight: List<Segment> = path([at(0, 0), at(10, 0)])
+
+test "a route follows its corners and vias" {
+  corners = [at(0, 0), at(3, 4), at(3, 4, 2), at(10, 4, 2), at(10, 0, 2), at(10, 0)]
+  expect across(path(corners)) == through(corners)
+  expect Route { corners: copy corners[..] }.length_nm() == 5 + 2 + 7 + 4 + 2
+}
+
+test "dead ends aren't part of the route" {
+  dead_end = each(
+    path([at(4, 0), at(4, 9), at(8, 9)]),
+    path([at(4, -1), at(5, 2)]),
+    path([at(0, 0), at(-5, 0)]),
+    path([at(7, 0), at(15, 0)]),
+    path([at(10, 0), at(10, 3)]),
+    path([at(5, 0), at(5, 0, 3), at(0, 0, 3)]),
+  )
+
+  expect across(straight + dead_end) == through([at(0, 0), at(10, 0)])
+}
+
+test "the unused part of a via is a dead end" {
+  segments = path([at(0, 0), at(0, 0, 9)]) + path([at(0, 0, 2), at(10, 0, 2)])
+  expect trace_route(at(0, 0), at(10, 0, 2), segments)
+    == through([at(0, 0), at(0, 0, 2), at(10, 0, 2)])
+}
+
+test "a route turns where two traces cross" {
+  expect across(path([at(0, 0), at(8, 8)]) + path([at(10, 0), at(2, 8)]))
+    == through([at(0, 0), at(5, 5), at(10, 0)])
+}
+
+test "copper that's listed twice isn't a loop" {
+  expect across(straight + straight + path([at(8, 0), at(2, 0)])) == across(straight)
+}
+
+test "a gap is reported where the sender's copper comes nearest" {
+  expect across([]) == :faulty(:gap(at(0, 0)))
+  expect across(path([at(1, 0), at(10, 0)])) == :faulty(:gap(at(0, 0)))
+  expect across(path([at(0, 0), at(4, 0)]) + path([at(5, 0), at(10, 0)])) == :faulty(:gap(at(4, 0)))
+  expect across(path([at(0, 0), at(4, 0)]) + path([at(4, 0, 1), at(10, 0, 1), at(10, 0)]))
+    == :faulty(:gap(at(4, 0)))
+}
+
+test "loose copper is reported" {
+  expect across(straight + path([at(3, 1), at(5, 1)])) == :faulty(:loose(at(3, 1)))
+}
+
+test "a loop is reported, on the route or off it" {
+  ring = each(
+    path([at(2, 0), at(4, 3), at(6, 0)]),
+    path([at(2, 0), at(2, 0, 1), at(6, 0, 1), at(6, 0)]),
+    path([at(2, 0), at(2, 9), at(5, 5), at(0, 5)]),
+    path([at(2, 5), at(2, 9), at(5, 5), at(2, 5)]),
+    path([at(2, -1), at(5, 6)]) + path([at(7, -1), at(3, 6)]),
+  )
+
+  expect across(straight + ring) is :faulty(:looped(_))
+}
+
+test "a slanted branch doesn't change a slanted route" (slope: (i16, i16), branch: (i16, i16)) {
+  (x, y) = (Int(slope.0), Int(slope.1))
+  if x == 0 and y == 0 { return }
+
+  (sender, receiver) = (at(0, 0), at(7 * x, 7 * y))
+  halves = path([sender, at(3 * x, 3 * y), receiver])
+  dead_end = path([at(2 * x, 2 * y), at(branch.0, branch.1)])
+  expect trace_route(sender, receiver, halves + dead_end) == through([sender, receiver])
+}
+
+test "the order and direction of segments don't matter" (ends: List<[Tiny; 4]>, seed: u64) {
+  segments = ends.map(e => Segment { from: at(e[0], e[1]), to: at(e[2], e[3]) })
+  var rng = random.new(seed)
+  var mixed =
+    segments.map(s => if rng.below(2) == 0 { s } else { Segment { from: s.to, to: s.from } })
+  rng.shuffle(edit mixed)
+  expect trace_route(at(0, 0), at(3, 1), mixed) == trace_route(at(0, 0), at(3, 1), segments)
+}
+
+type Tiny = Int where 0 <= it <= 4
