@@ -1,0 +1,136 @@
+// Compares routes with a slow model that has no geometry. It cuts the copper into single steps on a
+// grid, and nibbles away dead ends until only the route and any loops are left.
+import random { Rng }
+import ./geometry { Point, Segment }
+import ./route { Route, trace_route }
+
+type Step = (Point, Point)
+data Drawing { sender: Point, receiver: Point, segments: List<Segment> }
+
+fn heading(from: Point, to: Point) -> (Int, Int, Int) {
+  ((to.x - from.x).sign(), (to.y - from.y).sign(), (to.depth - from.depth).sign())
+}
+
+fn steps_of(segments: [Segment]) -> List<Step> {
+  var steps = List<Step>()
+  for segment in segments {
+    (x, y, depth) = heading(segment.from, segment.to)
+    var here = segment.from
+    while here != segment.to {
+      next = Point { x: here.x + x, y: here.y + y, depth: here.depth + depth }
+      steps.push_unique(if here < next { (here, next) } else { (next, here) })
+      here = next
+    }
+  }
+
+  steps
+}
+
+fn touches(step: Step, point: Point) -> Bool { step.0 == point or step.1 == point }
+
+fn without_dead_ends(take steps: List<Step>, pads: [Point]) -> List<Step> {
+  loop {
+    tip = steps.find_where(step => [step.0, step.1].any(end => {
+      not pads.has(end) and steps.count(other => touches(other, end)) == 1
+    })) else return steps
+
+    _ = steps.remove(tip)
+  }
+}
+
+fn flood(steps: [Step], start: Point) -> Set<Point> {
+  var reached = Set.of([start])
+  while steps.first_where(step => reached.has(step.0) != reached.has(step.1)) is some(step) {
+    reached.extend([step.0, step.1])
+  }
+
+  reached
+}
+
+fn corners_along(take steps: List<Step>, sender: Point) -> List<Point> {
+  var corners = List<Point>(), here = sender, last_heading = (0, 0, 0)
+  while steps.find_where(step => touches(step, here)) is some(index) {
+    step = steps.remove(index)
+    next = if step.0 == here { step.1 } else { step.0 }
+    if heading(here, next) != last_heading { corners.push(here) }
+    last_heading = heading(here, next)
+    here = next
+  }
+
+  corners + [here]
+}
+
+// Checks one drawing, and returns what kind of connection it was.
+fn compare(drawing: Drawing) -> Text {
+  Drawing { sender, receiver, segments } = drawing
+  steps = steps_of(segments)
+  loops = without_dead_ends(steps, [])
+  reached = flood(steps, sender)
+  connection = trace_route(sender, receiver, segments)
+
+  if not loops.is_empty() {
+    expect connection is :faulty(:looped(place)) and loops.any(step => touches(step, place))
+    "looped"
+  } else if not reached.has(receiver) {
+    expect connection is :faulty(:gap(place)) and reached.has(place)
+    "gap"
+  } else if steps.any(step => not reached.has(step.0)) {
+    expect connection is :faulty(:loose(place)) and not reached.has(place)
+    "loose"
+  } else {
+    corners = corners_along(without_dead_ends(steps, [sender, receiver]), sender)
+    expect connection == :routed(Route { corners })
+    "routed"
+  }
+}
+
+// Moves are of an even size, so that two diagonals always cross on the grid.
+fn move_from(from: Point, edit rng: Rng) -> Point {
+  if rng.below(4) == 0 { return Point { ..from, depth: rng.below(4) } }
+  size = 2 * (1 + rng.below(3))
+  Point { ..from, x: from.x + size * (rng.below(3) - 1), y: from.y + size * (rng.below(3) - 1) }
+}
+
+// Mostly carries on from the last segment. Otherwise it branches, or starts somewhere nearby.
+fn draw(edit rng: Rng) -> Drawing {
+  sender = Point { x: 0, y: 0, depth: 1 }
+  var segments = List<Segment>(), here = sender
+  for _ in 0..1 + rng.below(12) {
+    match rng.below(12) {
+      0 => here = move_from(here, edit rng)
+      1..=4 => here = point_on(segments, edit rng) else here
+      else => {}
+    }
+
+    to = move_from(here, edit rng)
+    segments.push(
+      if rng.below(2) == 0 { Segment { from: here, to } } else { Segment { from: to, to: here } }
+    )
+    here = to
+  }
+
+  rng.shuffle(edit segments)
+  start = point_on(segments, edit rng) else sender
+  Drawing {
+    sender: start,
+    receiver: if start == here { Point { ..here, x: here.x + 2 } } else { here },
+    segments,
+  }
+}
+
+fn point_on(segments: [Segment], edit rng: Rng) -> Point? {
+  ends = steps_of(segments).flat_map(step => [step.0, step.1])
+  even = ends.filter(end => end.x % 2 == 0 and end.y % 2 == 0)
+  if even.is_empty() { none } else { even[rng.below(even.size)] }
+}
+
+test "generated drawings agree with the model" (seed: u64) {
+  var rng = random.new(seed)
+  _ = compare(draw(edit rng))
+}
+
+test "the drawings have plenty of each kind of connection" {
+  var rng = random.new(1), kinds = Map<Text, Int>()
+  for _ in 0..2000 { kinds.increment(compare(draw(edit rng))) }
+  for kind in ["routed", "gap", "loose", "looped"] { expect (kinds.get(kind) else 0) >= 50 }
+}
