@@ -1,0 +1,84 @@
+// The user's delays for each layer and each passage between layers, and the time that a route
+// takes.
+import json { Json }
+import ./board { GivenDelay, Invalid, Layer, Name, depth_of, name_at }
+import ./geometry { Depth, Segment }
+import ./route { Route }
+
+// Picoseconds for each millimeter. Real boards are near 6.
+pub type Rate = Decimal(3) where 0 < it <= 1000
+
+// Picoseconds, with enough places that a Rate times a whole number of nanometers is never rounded.
+pub type ExactPicoseconds = Decimal(9)
+pub type Delay = ExactPicoseconds where 0 <= it
+
+pub fn exactly(given: GivenDelay) -> Delay { ExactPicoseconds.units(given.units * 1_000_000) }
+
+// Every layer has a rate. A passage is keyed by its two depths, with the smaller one first.
+pub type Delays {
+  layers: List<Layer>,
+  rates: Map<Depth, Rate>,
+  passages: Map<(Depth, Depth), GivenDelay>,
+}
+
+data DelaysFile { layers_ps_per_mm: Map<Text, Rate>, passages: List<PassageEntry> = [] }
+DelaysFile is Json
+
+data PassageEntry { between: [Name; 2], ps: GivenDelay }
+
+// The file may also name layers that this board doesn't have, so that boards can share it.
+pub fn Delays.read(source: [u8], layers: [Layer]) -> Delays {
+  file = json.decode_strict<DelaysFile>(source) catch e { fail Invalid { message: "{e}" } }
+  var delays = Delays { layers: copy layers, rates: Map(), passages: Map() }
+  for layer in layers {
+    delays.rates[layer.depth] = file.layers_ps_per_mm.get(layer.name)
+      else fail Invalid { message: "there's no delay for layer {layer.name}" }
+  }
+
+  for passage in file.passages {
+    [a, b] = passage.between
+    if a == b {
+      fail Invalid { message: "a passage goes from {a} to itself" }
+    }
+
+    key = passage_key(depth_of(layers, a) else continue, depth_of(layers, b) else continue)
+    if delays.passages.has(key) {
+      fail Invalid { message: "the passage between {a} and {b} is listed twice" }
+    }
+
+    delays.passages[key] = passage.ps
+  }
+
+  delays
+}
+
+fn passage_key(a: Depth, b: Depth) -> (Depth, Depth) { (min(a, b), max(a, b)) }
+
+pub fn Delays.rate_at(self, depth: Depth) -> Rate {
+  @rates.get(depth) else panic("every layer has a rate")
+}
+
+pub fn Delays.along(self, route: Route) -> Delay {
+  var total: Delay = 0
+  for leg in route.legs() {
+    total = total.checked_add(@of_leg(leg))
+      else fail Invalid { message: "the delay is over 9 ms, which is too long to add up" }
+  }
+
+  total
+}
+
+// A via takes the delay between the layers where the signal enters and leaves it.
+fn Delays.of_leg(self, leg: Segment) -> Delay {
+  if leg.from.depth == leg.to.depth {
+    return ExactPicoseconds.units(@rate_at(leg.from.depth).units * leg.from.distance_to(leg.to))
+  }
+
+  (upper, lower) = passage_key(leg.from.depth, leg.to.depth)
+  given = @passages.get((upper, lower)) else {
+    between = "{name_at(@layers, upper)} and {name_at(@layers, lower)}"
+    fail Invalid { message: "there's no delay for the passage between {between}" }
+  }
+
+  exactly(given)
+}
