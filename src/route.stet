@@ -31,6 +31,8 @@ fn route_along(runs: [Run], sender: Point, receiver: Point) -> Route {
 
   network = Network.undirected(runs.size + wiring.spots.size, wiring.links.keys())
     else panic("links only join runs and spots")
+
+  // allow(slow-guard): the list has one item.
   is_reached = network.graph.reached([start])
   nodes = network.graph.shortest_path(start, node => node == goal)
     else fail Fault.gap(nearest_end(runs, is_reached, receiver) else sender)
