@@ -38,8 +38,30 @@ pub fn Point.distance_to(self, other: Point) -> Size {
 }
 
 // The same segment, starting from its lesser end.
-pub fn Segment.oriented(self) -> Segment {
+fn Segment.oriented(self) -> Segment {
   if @from <= @to { self } else { Segment { from: @to, to: @from } }
+}
+
+// One order and direction for the segments, however they were listed.
+pub fn standard_listing(segments: [Segment]) -> List<Segment> {
+  segments.map(segment => segment.oriented()).sorted()
+}
+
+// `flipped` is `listed` with any of its segments reversed.
+pub spec fn has_same_ends(listed: [Segment], flipped: [Segment]) -> Bool {
+  flipped.size == listed.size and every i in 0..listed.size {
+    flipped[i] == listed[i] or (flipped[i].from == listed[i].to and flipped[i].to == listed[i].from)
+  }
+}
+
+pub proof fn one_standard_listing(listed: [Segment], flipped: [Segment], shuffled: [Segment]) {
+  require has_same_ends(listed, flipped), is_permutation(flipped, shuffled)
+
+  claim standard_listing(listed) == standard_listing(shuffled)
+
+  prove listed.map(segment => segment.oriented()) == flipped.map(segment => segment.oriented())
+
+  permutation_map(flipped, shuffled, segment => segment.oriented())
 }
 
 // A straight stretch of copper that's as long as it can be, however many segments drew it. Along
@@ -58,9 +80,11 @@ fn line_through(run: Run) -> Line {
 
 // Joins the segments that overlap or meet end to end on one line, and leaves out those with no
 // length. The runs are in order of their starts.
-pub fn runs_of(segments: [Segment]) -> List<Run> {
+pub fn runs_of(segments: [Segment]) -> List<Run> { joined(standard_listing(segments)) }
+
+fn joined(listing: [Segment]) -> List<Run> {
   var runs = List<Run>(), latest_on_line = Map<Line, Size>()
-  for segment in segments.map(each => each.oriented()).sorted() {
+  for segment in listing {
     if segment.from == segment.to { continue }
 
     run = Run { from: segment.from, to: segment.to }

@@ -24,6 +24,24 @@ pub fn trace_route(sender: Point, receiver: Point, segments: [Segment]) -> Conne
   :routed(route_along(runs_of(segments), sender, receiver) catch fault { return :faulty(fault) })
 }
 
+// Reversing any of the segments, and then putting them in any order, gives the same route, or the
+// same fault at the same place.
+pub proof fn listing_is_ignored(
+  sender: Point,
+  receiver: Point,
+  listed: [Segment],
+  flipped: [Segment],
+  shuffled: [Segment],
+) {
+  require geometry.has_same_ends(listed, flipped), is_permutation(flipped, shuffled)
+
+  claim if trace_route(sender, receiver, listed) returns connection {
+    trace_route(sender, receiver, shuffled) == connection
+  }
+
+  geometry.one_standard_listing(listed, flipped, shuffled)
+}
+
 fn route_along(runs: [Run], sender: Point, receiver: Point) -> Route {
   var wiring = Wiring.of(runs)
   start = wiring.attach_pad(sender, runs)
