@@ -1,0 +1,98 @@
+// Words the results for the designer.
+import decimal
+import unicode
+import ./advice { extra_length }
+import ./board { Group, Layer, name_at }
+import ./delays { Delay, Delays, exactly }
+import ./geometry { Millimeters, Point }
+import ./matching { Verdict, is_matched }
+import ./route { Fault, Route }
+
+// One signal's results.
+pub data Row { name: Text, verdict: Verdict }
+
+// A heading, a table, and then what to do about each signal that fails.
+pub fn group_section(group: Group, rows: [Row], layers: [Layer], delays: Delays) -> Text {
+  outcome = if is_matched(rows.map(row => row.verdict)) { "matched" } else { "NOT MATCHED" }
+  var lines: List<Text> = ["{group.name}: {outcome} within {group.tolerance} ps"]
+  for line in table_of(rows).lines() { lines.push("  {line}") }
+
+  for row in rows {
+    match row.verdict {
+      :on_time(_, _) => {}
+      :faulty(fault) => lines.push("  {row.name} is {describe_fault(fault, layers)}")
+      :early(timing, lead) => {
+        choices = depths_visited(timing.route).map(depth => {
+          length =
+            describe_length(extra_length(lead, exactly(group.tolerance), delays.rate_at(depth)))
+          "{length} on {name_at(layers, depth)}"
+        })
+
+        lines.push("  {row.name} needs another {choices.join(", or ")}")
+      }
+    }
+  }
+
+  lines.join("\n") + "\n"
+}
+
+fn table_of(rows: [Row]) -> Text {
+  var cells: List<List<Text>> = [["signal", "path mm", "delay ps", "early ps", "timing"]]
+  for row in rows {
+    // A lead is rounded up, so that one that fails never looks equal to the tolerance.
+    numbers: List<Text> = match row.verdict {
+      :on_time(timing, lead) | :early(timing, lead) => [
+        millimeters(timing.route.length_nm()),
+        picoseconds(timing.delay, :half_up),
+        picoseconds(lead, :ceiling),
+      ]
+      :faulty(_) => ["-", "-", "-"]
+    }
+
+    cells.push([row.name] + numbers + [verdict_word(row.verdict)])
+  }
+
+  unicode.format_table(cells, [:left, :right, :right, :right, :left])
+}
+
+table verdict_word(verdict: Verdict) -> Text {
+  :on_time(_, _)      => "pass"
+  :early(_, _)        => "EARLY"
+  :faulty(:gap(_))    => "BROKEN"
+  :faulty(:loose(_))  => "BROKEN"
+  :faulty(:looped(_)) => "LOOPED"
+}
+
+fn describe_fault(fault: Fault, layers: [Layer]) -> Text {
+  match fault {
+    :gap(end) => "broken: the copper from its sender stops at {place(end, layers)}"
+    :loose(start) => "broken: the copper at {place(start, layers)} isn't joined to its route"
+    :looped(point) => "looped: there's a loop through {place(point, layers)}"
+  }
+}
+
+fn depths_visited(route: Route) -> List<geometry.Depth> {
+  Set.of(route.corners.map(corner => corner.depth)).keys().sorted()
+}
+
+fn describe_length(extra: advice.ExtraLength) -> Text {
+  least = decimal.text(extra.least, 3)
+  if extra.least < extra.most { return "{least} to {decimal.text(extra.most, 3)} mm" }
+  if extra.least == extra.most { "{least} mm" } else { "{least} mm or just under" }
+}
+
+fn place(point: Point, layers: [Layer]) -> Text {
+  x = Millimeters.units(point.x).text().without_trailing_zeros()
+  y = Millimeters.units(point.y).text().without_trailing_zeros()
+  "({x}, {y}) on {name_at(layers, point.depth)}"
+}
+
+fn millimeters(nanometers: Int) -> Text { thousandths(nanometers, 1000, :half_up) }
+
+fn picoseconds(delay: Delay, rounding: Round) -> Text {
+  thousandths(delay.units, 1_000_000, rounding)
+}
+
+fn thousandths(units: Int, units_each: Int, rounding: Round) -> Text {
+  decimal.text(i128(units).div_round(units_each, rounding) else panic("the divisor isn't zero"), 3)
+}
