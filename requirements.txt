@@ -1,0 +1,1 @@
+# files: legacy/copper_check.py
