@@ -1,12 +1,14 @@
 // trace-delay BOARD DELAYS
 //
-// Times each signal along its route, and says which signals of each group arrive apart.
+// Times each signal along its route, says which signals of each group arrive apart, and compares
+// that with the older check of total copper length.
 import cli
 import io
 import system
 import ./board { Board, Invalid }
 import ./delays { Delays }
 import ./matching { check_group, is_matched }
+import ./old_checker { copper_totals }
 import ./report { Row }
 
 // Checks that the signals of each group arrive together.
@@ -34,21 +36,29 @@ fn run(options: Options) -> Bool {
   delays_source = read_file(options.delays)
   speeds = Delays.read(delays_source, layout.layers) catch e { fail mistake_in(options.delays, e) }
 
-  var sections = List<Text>(), all_matched = true
-  for group in layout.groups {
-    verdicts = check_group(group, speeds) catch e { fail mistake_in(options.delays, e) }
-    if not is_matched(verdicts) { all_matched = false }
-
-    rows =
-      List.filled_by(verdicts.size, i => Row { name: group.signals[i].name, verdict: verdicts[i] })
-    sections.push(report.group_section(group, rows, layout.layers, speeds))
+  copper = copper_totals(layout, board_source) catch e {
+    fail Failure.no_report("the old checker failed: {e.message}")
   }
 
+  var sections = List<Text>(), all_rows = List<Row>()
+  for group in layout.groups {
+    verdicts = check_group(group, speeds) catch e { fail mistake_in(options.delays, e) }
+    var rows = List<Row>()
+    for i, signal in group.signals {
+      total = copper.get(signal.name) else panic("every signal has a total")
+      rows.push(Row { name: signal.name, verdict: verdicts[i], copper: total })
+    }
+
+    sections.push(report.group_section(group, rows, layout.layers, speeds))
+    all_rows.append(rows)
+  }
+
+  sections.push(report.pass_lists(all_rows))
   io.write_stdout(sections.join("\n")) catch e {
     fail Failure.no_report("the output is incomplete: {e}")
   }
 
-  all_matched
+  is_matched(all_rows.map(row => row.verdict))
 }
 
 fn report_error(exit_code: u8, message: Str) -> u8 {

@@ -68,3 +68,27 @@ test "a missing file or argument exits with 2" with scenarios {
     expect run_command("--help").stdout.contains("usage")
   })
 }
+
+test "the old checker's verdicts never decide the exit code" with scenarios {
+  rejected = check(matched.replace(`"tolerance_mm": 0.15`, `"tolerance_mm": 0`))
+  expect rejected.exit_code == 0 and rejected.stdout.contains("only the timing check (1): D_P\n")
+
+  accepted = check(memory.replace(`"tolerance_mm": 0.5`, `"tolerance_mm": 1000`))
+  expect accepted.exit_code == 1 and accepted.stdout.contains("old check (2): DQ1, DQS_N\n")
+}
+
+test "a signal can fail both checks" with scenarios {
+  expect check(memory.replace("[34, 2]", "[30, 2]")).stdout.ends_with("fail both checks (1): DQ1\n")
+}
+
+test "a byte-order mark is skipped by both checks" with scenarios {
+  expect check("\u{feff}" + matched) == CommandResult { stdout: matched_report }
+}
+
+test "if the old checker fails, there's no report" with scenarios {
+  old_checker.OldChecker.check.answer_next([])
+  expect check(matched) == CommandResult {
+    exit_code: 3,
+    stderr: "trace-delay: the old checker failed: its signals aren't the board's\n",
+  }
+}

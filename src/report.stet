@@ -1,15 +1,16 @@
 // Words the results for the designer.
 import decimal
 import unicode
-import ./advice { extra_length }
+import ./advice { ExtraLength, extra_length }
 import ./board { Group, Layer, name_at }
 import ./delays { Delay, Delays, exactly }
-import ./geometry { Millimeters, Point }
+import ./geometry { Depth, Millimeters, Point }
 import ./matching { Verdict, is_matched }
+import ./old_checker { CopperTotal }
 import ./route { Fault, Route }
 
-// One signal's results.
-pub data Row { name: Text, verdict: Verdict }
+// What the two checks say about one signal.
+pub data Row { name: Text, verdict: Verdict, copper: CopperTotal }
 
 // A heading, a table, and then what to do about each signal that fails.
 pub fn group_section(group: Group, rows: [Row], layers: [Layer], delays: Delays) -> Text {
@@ -23,9 +24,8 @@ pub fn group_section(group: Group, rows: [Row], layers: [Layer], delays: Delays)
       :faulty(fault) => lines.push("  {row.name} is {describe_fault(fault, layers)}")
       :early(timing, lead) => {
         choices = depths_visited(timing.route).map(depth => {
-          length =
-            describe_length(extra_length(lead, exactly(group.tolerance), delays.rate_at(depth)))
-          "{length} on {name_at(layers, depth)}"
+          extra = extra_length(lead, exactly(group.tolerance), delays.rate_at(depth))
+          "{describe_length(extra)} on {name_at(layers, depth)}"
         })
 
         lines.push("  {row.name} needs another {choices.join(", or ")}")
@@ -36,8 +36,31 @@ pub fn group_section(group: Group, rows: [Row], layers: [Layer], delays: Delays)
   lines.join("\n") + "\n"
 }
 
+// Sets the older checker's pass list beside this one's.
+pub fn pass_lists(rows: [Row]) -> Text {
+  lists = [
+    pass_list("pass both checks", rows, by_copper: true, by_timing: true),
+    pass_list("pass only the old check", rows, by_copper: true, by_timing: false),
+    pass_list("pass only the timing check", rows, by_copper: false, by_timing: true),
+    pass_list("fail both checks", rows, by_copper: false, by_timing: false),
+  ]
+
+  lists.join("")
+}
+
+fn pass_list(title: Str, rows: [Row], by_copper: Bool, by_timing: Bool) -> Text {
+  names = rows
+    .filter(row => row.copper.passes == by_copper and row.verdict.passes() == by_timing)
+    .map(row => row.name)
+
+  if names.is_empty() { "{title} (0)\n" } else { "{title} ({names.size}): {names.join(", ")}\n" }
+}
+
 fn table_of(rows: [Row]) -> Text {
-  var cells: List<List<Text>> = [["signal", "path mm", "delay ps", "early ps", "timing"]]
+  var cells: List<List<Text>> = [
+    ["signal", "copper mm", "old check", "path mm", "delay ps", "early ps", "timing"],
+  ]
+
   for row in rows {
     // A lead is rounded up, so that one that fails never looks equal to the tolerance.
     numbers: List<Text> = match row.verdict {
@@ -49,10 +72,15 @@ fn table_of(rows: [Row]) -> Text {
       :faulty(_) => ["-", "-", "-"]
     }
 
-    cells.push([row.name] + numbers + [verdict_word(row.verdict)])
+    old_word: Text = if row.copper.passes { "pass" } else { "fail" }
+    cells.push(
+      [row.name, millimeters(row.copper.copper_nm), old_word]
+        + numbers
+        + [verdict_word(row.verdict)]
+    )
   }
 
-  unicode.format_table(cells, [:left, :right, :right, :right, :left])
+  unicode.format_table(cells, [:left, :right, :left, :right, :right, :right, :left])
 }
 
 table verdict_word(verdict: Verdict) -> Text {
@@ -71,11 +99,11 @@ fn describe_fault(fault: Fault, layers: [Layer]) -> Text {
   }
 }
 
-fn depths_visited(route: Route) -> List<geometry.Depth> {
+fn depths_visited(route: Route) -> List<Depth> {
   Set.of(route.corners.map(corner => corner.depth)).keys().sorted()
 }
 
-fn describe_length(extra: advice.ExtraLength) -> Text {
+fn describe_length(extra: ExtraLength) -> Text {
   least = decimal.text(extra.least, 3)
   if extra.least < extra.most { return "{least} to {decimal.text(extra.most, 3)} mm" }
   if extra.least == extra.most { "{least} mm" } else { "{least} mm or just under" }
