@@ -1,0 +1,82 @@
+#!/usr/bin/env python3
+"""Runs the built program, $PROGRAM, on large made-up boards whose delays are known."""
+
+import json
+import os
+import random
+import subprocess
+import time
+from pathlib import Path
+
+DELAYS = Path(__file__).resolve().parent.parent / "boards" / "delays.json"
+TOP_PS_PER_MM = 5.9
+rng = random.Random(1)
+
+
+def signal(name, sender, receiver, pieces):
+    """Takes points in micrometers, all on the top layer."""
+
+    def mm(point):
+        return [point[0] / 1000, point[1] / 1000]
+
+    return {
+        "name": name,
+        "sender": {"layer": "top", "at": mm(sender)},
+        "receiver": {"layer": "top", "at": mm(receiver)},
+        "traces": [{"layer": "top", "from": mm(a), "to": mm(b)} for a, b in pieces],
+    }
+
+
+def serpentine(name, turns, width, has_dead_ends):
+    """Each turn is `width` across and 20 up. A dead end slants off the middle of a turn."""
+    points, dead_ends = [(0, 0)], []
+    for turn in range(turns):
+        x, y = (0 if turn % 2 else width), 20 * turn
+        points += [(x, y), (x, y + 20)]
+        if has_dead_ends:
+            dead_ends.append(((width // 2, y), (rng.randrange(1, width), y + rng.randrange(1, 20))))
+    return signal(name, points[0], points[-1], list(zip(points, points[1:])) + dead_ends)
+
+
+def run(title, groups):
+    board = {
+        "layer_depths_mm": {"top": 0},
+        "groups": [
+            {"name": f"g{i}", "tolerance_mm": 0, "tolerance_ps": 0, "signals": signals}
+            for i, signals in enumerate(groups)
+        ],
+    }
+    Path("board.json").write_text(json.dumps(board))
+    start = time.monotonic()
+    done = subprocess.run([os.environ["PROGRAM"], "board.json", DELAYS], capture_output=True, text=True)
+    print(f"{title}: {time.monotonic() - start:.1f} s")
+    assert done.stderr == "", done.stderr
+    return done.returncode, done.stdout
+
+
+def delay_column(turns, width):
+    return f" {turns * (width + 20) / 1000 * TOP_PS_PER_MM:.3f} "
+
+
+# Half of the signals have dead ends, and yet all are matched with no tolerance at all.
+groups = [[serpentine(f"S{g}_{i}", 50, 980, i % 2) for i in range(10)] for g in range(200)]
+code, report = run("2,000 signals", groups)
+assert code == 0 and report.count(delay_column(50, 980)) == 2000
+assert "pass only the timing check (1800)" in report
+
+# The whole report, with the Python checker's part of it, ignores order and direction.
+for each in (each for group in groups for each in group):
+    rng.shuffle(each["traces"])
+    for trace in each["traces"]:
+        if rng.random() < 0.5:
+            trace["from"], trace["to"] = trace["to"], trace["from"]
+assert run("the same, shuffled", groups) == (code, report)
+
+# Turns that are stacked over one another are the slowest shape to search.
+code, report = run("30,000 segments in one signal", [[serpentine("long", 10_000, 980, True)]])
+assert code == 0 and delay_column(10_000, 980) in report
+
+lines = range(0, 100_000, 10)
+mesh = [((0, n), (100_000, n)) for n in lines] + [((n, 0), (n, 100_000)) for n in lines]
+code, report = run("100 million crossings", [[signal("mesh", (0, 0), (10, 10), mesh)]])
+assert code == 1 and "mesh is looped" in report
