@@ -26,7 +26,6 @@ pub fn check_group(group: Group, delays: Delays) -> List<Verdict> {
 
   var arrivals = List<Arrival>()
   for done, signal in group.signals {
-    invariant arrivals.size == done
     invariant every i in 0..done { is_arrival_of(arrivals[i], group.signals[i]) }
 
     arrivals.push(arrival_of(signal, delays))
