@@ -21,14 +21,22 @@ class Total(NamedTuple):
 
 
 def to_nm(mm):
-    return round(mm * NM_PER_MM)
+    """A board may have its numbers in quotes."""
+    return round(float(mm) * NM_PER_MM)
+
+
+def trace_nm(trace):
+    return round(math.dist(map(to_nm, trace["from"]), map(to_nm, trace["to"])))
+
+
+def via_nm(via, depths):
+    return abs(to_nm(depths[via["from"]]) - to_nm(depths[via["to"]]))
 
 
 def copper_nm(signal, depths):
     """Adds whole nanometers, because a sum of floats would depend on their order."""
-    traces = [math.dist(trace["from"], trace["to"]) for trace in signal.get("traces", [])]
-    vias = [abs(depths[via["from"]] - depths[via["to"]]) for via in signal.get("vias", [])]
-    return sum(to_nm(length) for length in traces + vias)
+    traces = sum(trace_nm(trace) for trace in signal.get("traces", []))
+    return traces + sum(via_nm(via, depths) for via in signal.get("vias", []))
 
 
 def check_board(board):

@@ -92,3 +92,8 @@ test "if the old checker fails, there's no report" with scenarios {
     stderr: "trace-delay: the old checker failed: its signals aren't the board's\n",
   }
 }
+
+test "both checks read a number that's in quotes" with scenarios {
+  number = each("20.1", "1.6", "0.15")
+  expect check(matched.replace(number, "\"{number}\"")) == CommandResult { stdout: matched_report }
+}
