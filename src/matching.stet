@@ -68,6 +68,9 @@ fn judge(arrivals: [Arrival], tolerance: Delay) -> List<Verdict> {
     }
   }
 
+  // Only a signal that's on time passes.
+  claim every verdict in result { verdict.passes() == (verdict is :on_time(_, _)) }
+
   // No signal arrives more than the tolerance after one that passes.
   claim every verdict in result {
     if verdict is :on_time(timing, _) {
