@@ -9,7 +9,11 @@ pub type Arrival = timed(Timing) | faulty(Fault)
 // `lead` is how long before the group's latest signal this one arrives.
 pub type Verdict = on_time(Timing, lead: Delay) | early(Timing, lead: Delay) | faulty(Fault)
 
-pub fn Verdict.passes(self) -> Bool { self is :on_time(_, _) }
+pub fn Verdict.passes(self) -> Bool {
+  claim result == not (self is :early(_, _) | :faulty(_))
+
+  self is :on_time(_, _)
+}
 
 pub fn is_matched(verdicts: [Verdict]) -> Bool { verdicts.all(verdict => verdict.passes()) }
 
@@ -67,9 +71,6 @@ fn judge(arrivals: [Arrival], tolerance: Delay) -> List<Verdict> {
       :early(timing, lead) => arrival == :timed(timing) and lead > tolerance
     }
   }
-
-  // Only a signal that's on time passes.
-  claim every verdict in result { verdict.passes() == (verdict is :on_time(_, _)) }
 
   // No signal arrives more than the tolerance after one that passes.
   claim every verdict in result {
