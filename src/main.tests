@@ -1,5 +1,7 @@
 // These tests run the real main on a simulated machine, with the made-up boards.
 import server/scenarios { CommandResult, run_command, write_file }
+import ./geometry { Millimeters }
+import ./sample_boards { Drawing, SampleGroup, board_file, straight }
 
 const memory: Str = embed "../boards/memory.json"
 const faults: Str = embed "../boards/faults.json"
@@ -96,4 +98,49 @@ test "if the old checker fails, there's no report" with scenarios {
 test "both checks read a number that's in quotes" with scenarios {
   number = each("20.1", "1.6", "0.15")
   expect check(matched.replace(number, "\"{number}\"")) == CommandResult { stdout: matched_report }
+}
+
+test "one bad signal exits with 1, whichever group it's in and wherever it is there"
+    with scenarios {
+  (group, signal) = (each(0..3), each(0..3))
+  spoiled = each(straight(9), Drawing { ..straight(10), segments: [] })
+
+  sound = SampleGroup { tolerance_ps: 1, signals: List.filled(3, straight(10)) }
+  var groups = List.filled(3, sound)
+  groups[group].signals[signal] = spoiled
+
+  outcome = check(board_file(groups))
+  expect outcome.exit_code == 1
+  expect outcome.stdout.contains("g{group}: NOT MATCHED") and outcome.stdout.count(": matched") == 2
+}
+
+test "each group has its own tolerance and its own latest signal" with scenarios {
+  wide = SampleGroup { tolerance_ps: 5.9, signals: [straight(10), straight(11)] }
+  narrow = SampleGroup { tolerance_ps: 0.59, signals: [straight(50), straight(50.1)] }
+  expect check(board_file([wide, narrow])).exit_code == 0
+  expect check(board_file([narrow, wide])).exit_code == 0
+  expect check(board_file([wide, SampleGroup { ..wide, tolerance_ps: 5.899 }])).exit_code == 1
+}
+
+// The cells of the first signal's row, when it's matched against a trace of 10 mm.
+fn row_of(length: Millimeters) -> Text {
+  group = SampleGroup { tolerance_ps: 0.59, signals: [straight(length), straight(10)] }
+  check(board_file([group])).stdout.lines()[2].words().list().join(" ")
+}
+
+test "early ps is rounded up, so a signal that fails never looks within tolerance" with scenarios {
+  expect row_of(9.9) == "g0s0 9.900 pass 9.900 58.410 0.590 pass"
+  expect row_of(9.899999) == "g0s0 9.900 pass 9.900 58.410 0.591 EARLY"
+  expect row_of(9.999999) == "g0s0 10.000 pass 10.000 59.000 0.001 pass"
+}
+
+test "lengths and delays are rounded to the nearest, and a half goes up" with scenarios {
+  expect row_of(9.900001) == "g0s0 9.900 pass 9.900 58.410 0.590 pass"
+  expect row_of(9.9005) == "g0s0 9.901 pass 9.901 58.413 0.588 pass"
+  expect row_of(9.915) == "g0s0 9.915 pass 9.915 58.499 0.502 pass"
+}
+
+test "the old checker passes a total that's exactly its tolerance short" with scenarios {
+  expect row_of(9.5) == "g0s0 9.500 pass 9.500 56.050 2.950 EARLY"
+  expect row_of(9.499999) == "g0s0 9.500 fail 9.500 56.050 2.951 EARLY"
 }

@@ -1,0 +1,63 @@
+// Writes boards' files for the tests of the whole command.
+import ./board
+import ./geometry { Millimeters, Point, Segment }
+
+// The layers of boards/delays.json.
+pub table Plane | depth: geometry.Depth {
+  top           | 0
+  inner         | 200_000
+  bottom        | 1_600_000
+}
+
+pub data Drawing { sender: Point, receiver: Point, segments: List<Segment> }
+pub data SampleGroup { tolerance_ps: board.Picoseconds, signals: List<Drawing> }
+
+// One trace on the top layer, where a millimeter takes 5.9 ps.
+pub fn straight(length: Millimeters) -> Drawing {
+  sender = Point { x: 0, y: 0, depth: 0 }
+  receiver = Point { ..sender, x: length.units }
+  Drawing { sender, receiver, segments: [Segment { from: sender, to: receiver }] }
+}
+
+// The groups are named g0, g1 and so on, and g1's signals are g1s0, g1s1 and so on.
+pub fn board_file(groups: [SampleGroup]) -> Text {
+  depths = Plane.all.map(plane => "\"{plane.name}\": {Millimeters.units(plane.depth)}")
+  entries = List.filled_by(groups.size, i => group_entry("g{i}", groups[i]))
+  "\{\"layer_depths_mm\": \{{depths.join(", ")}}, \"groups\": [{entries.join(",\n")}]}"
+}
+
+fn group_entry(name: Str, group: SampleGroup) -> Text {
+  signals = List.filled_by(group.signals.size, i => signal_entry("{name}s{i}", group.signals[i]))
+  """
+    \{"name": "{name}", "tolerance_mm": 0.5, "tolerance_ps": {group.tolerance_ps},
+    "signals": [{signals.join(",\n")}]}
+    """
+}
+
+fn signal_entry(name: Str, drawing: Drawing) -> Text {
+  traces = drawing.segments.filter(piece => piece.from.depth == piece.to.depth).map(trace_entry)
+  vias = drawing.segments.filter(piece => piece.from.depth != piece.to.depth).map(via_entry)
+  """
+    \{"name": "{name}", "sender": {pad(drawing.sender)}, "receiver": {pad(drawing.receiver)},
+    "traces": [{traces.join(", ")}], "vias": [{vias.join(", ")}]}
+    """
+}
+
+fn trace_entry(trace: Segment) -> Text {
+  "\{\"layer\": {layer(trace.from)}, \"from\": {place(trace.from)}, \"to\": {place(trace.to)}}"
+}
+
+fn via_entry(via: Segment) -> Text {
+  "\{\"at\": {place(via.from)}, \"from\": {layer(via.from)}, \"to\": {layer(via.to)}}"
+}
+
+fn pad(point: Point) -> Text { "\{\"layer\": {layer(point)}, \"at\": {place(point)}}" }
+
+fn place(point: Point) -> Text {
+  "[{Millimeters.units(point.x)}, {Millimeters.units(point.y)}]"
+}
+
+fn layer(point: Point) -> Text {
+  plane = Plane.all.first_where(one => one.depth == point.depth) else panic("it's on a layer")
+  "\"{plane.name}\""
+}
