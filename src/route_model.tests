@@ -3,9 +3,9 @@
 import random { Rng }
 import ./geometry { Point, Segment }
 import ./route { Route, trace_route }
+import ./sample_boards { Drawing }
 
 type Step = (Point, Point)
-data Drawing { sender: Point, receiver: Point, segments: List<Segment> }
 
 fn heading(from: Point, to: Point) -> (Int, Int, Int) {
   ((to.x - from.x).sign(), (to.y - from.y).sign(), (to.depth - from.depth).sign())
@@ -26,9 +26,9 @@ fn steps_of(segments: [Segment]) -> List<Step> {
   steps
 }
 
-fn touches(step: Step, point: Point) -> Bool { step.0 == point or step.1 == point }
+pub fn touches<P: Equal>(step: (P, P), point: P) -> Bool { step.0 == point or step.1 == point }
 
-fn without_dead_ends(take steps: List<Step>, pads: [Point]) -> List<Step> {
+pub fn without_dead_ends<P: Plain + Equal>(take steps: List<(P, P)>, pads: [P]) -> List<(P, P)> {
   loop {
     tip = steps.find_where(step => [step.0, step.1].any(end => {
       not pads.has(end) and steps.count(other => touches(other, end)) == 1
@@ -38,7 +38,7 @@ fn without_dead_ends(take steps: List<Step>, pads: [Point]) -> List<Step> {
   }
 }
 
-fn flood(steps: [Step], start: Point) -> Set<Point> {
+pub fn flood<P: Plain + Key>(steps: [(P, P)], start: P) -> Set<P> {
   var reached = Set.of([start])
   while steps.first_where(step => reached.has(step.0) != reached.has(step.1)) is some(step) {
     reached.extend([step.0, step.1])

@@ -1,0 +1,205 @@
+// Compares routes at any angle with a slow model that uses none of the geometry module's sums. It
+// marks every end, pad and crossing with exact fractions, and cuts each segment at its marks. The
+// pieces are then treated as route_model treats its steps.
+import random { Rng }
+import ./geometry { Point, Segment }
+import ./route { Route, trace_route }
+import ./route_model { flood, touches, without_dead_ends }
+import ./sample_boards { Drawing }
+
+// The place at (x / over, y / over), in its lowest terms.
+data Mark { x: Int, y: Int, depth: Int, over: Int }
+type Piece = (Mark, Mark)
+
+fn mark_at(point: Point) -> Mark { Mark { x: point.x, y: point.y, depth: point.depth, over: 1 } }
+
+// A trace's line is a * x + b * y == c.
+fn equation(trace: Segment) -> (Int, Int, Int) {
+  (a, b) = (trace.to.y - trace.from.y, trace.from.x - trace.to.x)
+  (a, b, a * trace.from.x + b * trace.from.y)
+}
+
+fn is_between(value: Int, a: Int, b: Int) -> Bool { min(a, b) <= value <= max(a, b) }
+
+fn is_on(segment: Segment, mark: Mark) -> Bool {
+  (a, b, c) = equation(segment)
+  a * mark.x + b * mark.y == c * mark.over
+    and is_between(mark.x, segment.from.x * mark.over, segment.to.x * mark.over)
+    and is_between(mark.y, segment.from.y * mark.over, segment.to.y * mark.over)
+    and is_between(mark.depth, segment.from.depth, segment.to.depth)
+}
+
+// Where `other` crosses the trace's line, seen from above.
+fn crossing(trace: Segment, other: Segment) -> Mark? {
+  depth = trace.from.depth
+  if other.from.depth != other.to.depth { return Mark { ..mark_at(other.from), depth } }
+
+  ((a, b, c), (d, e, f)) = (equation(trace), equation(other))
+  (x, y, over) = (c * e - b * f, a * f - c * d, a * e - b * d)
+  if over == 0 { return none }
+
+  common = x.gcd(y).gcd(over) * over.sign()
+  Mark { x: x / common, y: y / common, depth, over: over / common }
+}
+
+fn pieces_of(drawing: Drawing) -> List<Piece> {
+  var marks = Set.of([mark_at(drawing.sender), mark_at(drawing.receiver)])
+  for segment in drawing.segments {
+    marks.extend([mark_at(segment.from), mark_at(segment.to)])
+    marks.extend(drawing.segments.filter_map(other => crossing(segment, other)))
+  }
+
+  var pieces = List<Piece>()
+  for segment in drawing.segments {
+    var cuts = marks.keys().filter(mark => is_on(segment, mark))
+    cuts.sort_with(
+      (a, b) => (a.x * b.over, a.y * b.over, a.depth) < (b.x * a.over, b.y * a.over, b.depth)
+    )
+    for i in 1..cuts.size { pieces.push_unique((cuts[i - 1], cuts[i])) }
+  }
+
+  pieces
+}
+
+fn heading(from: Mark, to: Mark) -> (Int, Int, Int) {
+  (x, y) = (to.x * from.over - from.x * to.over, to.y * from.over - from.y * to.over)
+  if x == 0 and y == 0 { return (0, 0, (to.depth - from.depth).sign()) }
+  (x / x.gcd(y), y / x.gcd(y), 0)
+}
+
+fn corners_along(take pieces: List<Piece>, sender: Mark) -> List<Mark> {
+  var corners = List<Mark>(), here = sender, last_heading = (0, 0, 0)
+  while pieces.find_where(piece => touches(piece, here)) is some(index) {
+    piece = pieces.remove(index)
+    next = if piece.0 == here { piece.1 } else { piece.0 }
+    if heading(here, next) != last_heading { corners.push(here) }
+    last_heading = heading(here, next)
+    here = next
+  }
+
+  corners + [here]
+}
+
+// The model works on a small drawing, and the program on that drawing enlarged. So exact
+// coincidences are common, even with coordinates near their limit.
+data Zoom { x: Int, y: Int, depth: Int }
+
+const reach = 6
+
+const zooms = [
+  Zoom { x: 1, y: 1, depth: 1 },
+  Zoom { x: -1009, y: 7, depth: 200_000 },
+  Zoom { x: 166_666_663, y: -166_666_649, depth: 333_333_333 },
+]
+
+fn Zoom.point(self, mark: Mark) -> Point {
+  Point {
+    x: (mark.x * @x).floor_div(mark.over),
+    y: (mark.y * @y).floor_div(mark.over),
+    depth: mark.depth * @depth,
+  }
+}
+
+fn Zoom.segment(self, segment: Segment) -> Segment {
+  Segment { from: @point(mark_at(segment.from)), to: @point(mark_at(segment.to)) }
+}
+
+// Checks one drawing, and returns what kind of connection it was.
+fn compare(drawing: Drawing, zoom: Zoom) -> Text {
+  (sender, receiver) = (mark_at(drawing.sender), mark_at(drawing.receiver))
+  pieces = pieces_of(drawing)
+  ends = pieces.flat_map(piece => [piece.0, piece.1])
+  loops = without_dead_ends(pieces, [])
+  reached = flood(pieces, sender)
+
+  goal = zoom.point(receiver)
+  connection = trace_route(zoom.point(sender), goal, drawing.segments.map(one => zoom.segment(one)))
+
+  if not loops.is_empty() {
+    expect connection is :faulty(:looped(place))
+      and loops.any(piece => zoom.point(piece.0) == place or zoom.point(piece.1) == place)
+    "looped"
+  } else if not reached.has(receiver) {
+    tips = ends.filter(end => reached.has(end) and ends.count(other => other == end) == 1)
+    expect connection is :faulty(:gap(place))
+      and reached.any(mark => zoom.point(mark) == place)
+      and tips.all(tip => place.distance_to(goal) <= zoom.point(tip).distance_to(goal))
+    "gap"
+  } else if ends.any(end => not reached.has(end)) {
+    expect connection is :faulty(:loose(place))
+      and ends.any(end => not reached.has(end) and zoom.point(end) == place)
+    "loose"
+  } else {
+    path = without_dead_ends(pieces, [sender, receiver])
+    corners = corners_along(path, sender)
+    expect connection == :routed(Route { corners: corners.map(corner => zoom.point(corner)) })
+
+    if corners.any(corner => corner.over > 1) { return "turns between nanometers" }
+    if path.size < pieces.size { "has dead ends" } else { "bare" }
+  }
+}
+
+fn anywhere(depth: Int, edit rng: Rng) -> Point {
+  Point { x: rng.below(2 * reach + 1) - reach, y: rng.below(2 * reach + 1) - reach, depth }
+}
+
+// A whole point that the segment's line goes through, which may be past its ends.
+fn in_line_with(segment: Segment, edit rng: Rng) -> Point {
+  Segment { from, to } = segment
+  if from.depth != to.depth { return Point { ..from, depth: rng.below(4) } }
+
+  steps = max((to.x - from.x).gcd(to.y - from.y), 1)
+  taken = rng.below(steps + 3) - 1
+  x = from.x + (to.x - from.x) / steps * taken
+  y = from.y + (to.y - from.y) / steps * taken
+  if x.abs() > reach or y.abs() > reach { to } else { Point { ..from, x, y } }
+}
+
+// Each segment carries on from the last, branches from or overlaps an earlier one, or starts anew.
+pub fn draw(edit rng: Rng) -> Drawing {
+  var here = anywhere(1, edit rng), segments = List<Segment>()
+  start = here
+  for _ in 0..1 + rng.below(8) {
+    earlier = rng.choice(segments) else Segment { from: here, to: here }
+    from = match rng.below(6) {
+      0 => anywhere(here.depth, edit rng)
+      1 | 2 => in_line_with(earlier, edit rng)
+      else => here
+    }
+
+    to = if rng.below(4) == 0 {
+      Point { ..from, depth: rng.below(4) }
+    } else {
+      anywhere(from.depth, edit rng)
+    }
+
+    if rng.below(6) == 0 {
+      segments.push(Segment { from: earlier.to, to: in_line_with(earlier, edit rng) })
+    }
+
+    segments.push(Segment { from, to })
+    here = to
+  }
+
+  sender = if rng.below(3) == 0 { in_line_with(segments[0], edit rng) } else { start }
+  last = if rng.below(3) == 0 { in_line_with(segments[segments.size - 1], edit rng) } else { here }
+  receiver = if last == sender { Point { ..last, depth: (last.depth + 1) % 4 } } else { last }
+  Drawing { sender, receiver, segments }
+}
+
+test "generated drawings at any angle agree with the model" (seed: u64) {
+  var rng = random.new(seed)
+  drawing = draw(edit rng)
+  for zoom in zooms { _ = compare(drawing, zoom) }
+}
+
+test "the drawings at any angle have plenty of each kind of connection" {
+  var rng = random.new(1), kinds = Map<Text, Int>()
+  for i in 0..6000 {
+    kinds.increment(compare(draw(edit rng), zooms[i % zooms.size]))
+  }
+
+  for kind in ["bare", "has dead ends", "turns between nanometers", "gap", "loose", "looped"] {
+    expect (kinds.get(kind) else 0) >= 100
+  }
+}
