@@ -2,7 +2,7 @@
 // takes.
 import json { Json }
 import ./board { GivenDelay, Invalid, Layer, Name, depth_of, name_at }
-import ./geometry { Depth, Segment }
+import ./geometry { Depth, Point, Segment }
 import ./route { Route }
 
 // Picoseconds for each millimeter. Real boards are near 6.
@@ -58,9 +58,38 @@ pub fn Delays.rate_at(self, depth: Depth) -> Rate {
   @rates.get(depth) else panic("every layer has a rate")
 }
 
+// The time that the user's figures give to one leg of a route, in a Delay's units. It's none if
+// they have no figure for it.
+pub spec fn Delays.given_for(self, from: Point, to: Point) -> Int? {
+  claim if result is some(units) { units >= 0 }
+
+  if from.depth == to.depth {
+    rate = try @rates.get(from.depth)
+    return rate.units * from.distance_to(to)
+  }
+
+  between = if from.depth < to.depth { (from.depth, to.depth) } else { (to.depth, from.depth) }
+  passage = try @passages.get(between)
+  passage.units * 1_000_000
+}
+
+pub spec fn Delays.cover(self, corners: [Point]) -> Bool {
+  every i in 1..corners.size { @given_for(corners[i - 1], corners[i]) is not none }
+}
+
+pub spec fn Delays.total(self, corners: [Point]) -> Int {
+  range_list(1, corners.size).sum(i => @given_for(corners[i - 1], corners[i]) else 0)
+}
+
 pub fn Delays.along(self, route: Route) -> Delay {
+  claim succeeds == (@cover(route.corners) and @total(route.corners) <= Int.max_value())
+  claim if succeeds { result.units == @total(route.corners) }
+
   var total: Delay = 0
-  for leg in route.legs() {
+  for done, leg in route.legs() {
+    invariant @cover(route.corners[..=done]) and total.units == @total(route.corners[..=done])
+
+    prove @total(route.corners[..=done + 1]) <= @total(route.corners)
     total = total.checked_add(@of_leg(leg))
       else fail Invalid { message: "the delay is over 9 ms, which is too long to add up" }
   }
@@ -70,6 +99,12 @@ pub fn Delays.along(self, route: Route) -> Delay {
 
 // A via takes the delay between the layers where the signal enters and leaves it.
 fn Delays.of_leg(self, leg: Segment) -> Delay {
+  claim if succeeds {
+    @given_for(leg.from, leg.to) == result.units
+  } else {
+    @given_for(leg.from, leg.to) is none
+  }
+
   if leg.from.depth == leg.to.depth {
     return ExactPicoseconds.units(@rate_at(leg.from.depth).units * leg.from.distance_to(leg.to))
   }

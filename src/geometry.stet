@@ -31,8 +31,13 @@ fn Vector.cross(self, other: Vector) -> [Int; 3] {
   ]
 }
 
+spec fn squared(n: Int) -> Int { n * n }
+
 // The distance in nanometers, rounded down.
 pub fn Point.distance_to(self, other: Point) -> Size {
+  spec square = squared(@x - other.x) + squared(@y - other.y) + squared(@depth - other.depth)
+  claim squared(result) <= square < squared(result + 1)
+
   gap = other.minus(self)
   (gap.x * gap.x + gap.y * gap.y + gap.depth * gap.depth).isqrt()
 }

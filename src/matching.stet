@@ -15,10 +15,24 @@ pub fn Verdict.passes(self) -> Bool {
   self is :on_time(_, _)
 }
 
-pub fn is_matched(verdicts: [Verdict]) -> Bool { verdicts.all(verdict => verdict.passes()) }
+pub fn is_matched(verdicts: [Verdict]) -> Bool {
+  claim result == every verdict in verdicts { verdict is :on_time(_, _) }
+
+  verdicts.all(verdict => verdict.passes())
+}
+
+spec fn Verdict.arrival(self) -> Arrival {
+  match self {
+    :on_time(timing, _) | :early(timing, _) => :timed(timing)
+    :faulty(fault) => :faulty(fault)
+  }
+}
 
 // Returns a verdict for each of the group's signals.
 pub fn check_group(group: Group, delays: Delays) -> List<Verdict> {
+  // It only fails if a route lacks a delay, or is too long to add up.
+  claim succeeds == every signal in group.signals { can_be_timed(signal, delays) }
+
   // A broken or looped connection is reported as that, and its group isn't matched.
   claim if succeeds {
     result.size == group.signals.size and every i, signal in group.signals {
@@ -28,9 +42,37 @@ pub fn check_group(group: Group, delays: Delays) -> List<Verdict> {
     }
   }
 
+  // Every other signal is given its own route, and the sum of the user's delays along that route.
+  claim if succeeds {
+    every i, signal in group.signals { is_arrival_of(result[i].arrival(), signal, delays) }
+  }
+
+  // A signal passes just if its lead on the latest is within this group's own tolerance.
+  spec tolerance = group.tolerance.units * 1_000_000
+  claim if succeeds {
+    every verdict in result {
+      if verdict is :on_time(timing, lead) | :early(timing, lead) {
+        is_latest(timing.delay.units + lead.units, result.map(one => one.arrival()))
+          and verdict.passes() == (lead.units <= tolerance)
+      }
+    }
+  }
+
+  // Two signals that pass never arrive further apart than that.
+  claim if succeeds {
+    every a in result {
+      every b in result {
+        if a is :on_time(one, _) and b is :on_time(other, _) {
+          one.delay.units - other.delay.units <= tolerance
+        }
+      }
+    }
+  }
+
   var arrivals = List<Arrival>()
   for done, signal in group.signals {
-    invariant every i in 0..done { is_arrival_of(arrivals[i], group.signals[i]) }
+    invariant every i in 0..done { can_be_timed(group.signals[i], delays) }
+    invariant every i in 0..done { is_arrival_of(arrivals[i], group.signals[i], delays) }
 
     arrivals.push(arrival_of(signal, delays))
   }
@@ -38,15 +80,33 @@ pub fn check_group(group: Group, delays: Delays) -> List<Verdict> {
   judge(arrivals, exactly(group.tolerance))
 }
 
-spec fn is_arrival_of(arrival: Arrival, signal: Signal) -> Bool {
+// Some signal arrives at this time, and none after it.
+spec fn is_latest(units: Int, arrivals: [Arrival]) -> Bool {
+  (any arrival in arrivals { arrival is :timed(timing) and timing.delay.units == units })
+    and every arrival in arrivals {
+      if arrival is :timed(timing) { timing.delay.units <= units }
+    }
+}
+
+spec fn can_be_timed(signal: Signal, delays: Delays) -> Bool {
+  match trace_route(signal.sender, signal.receiver, signal.segments) {
+    :faulty(_) => true
+    :routed(route) => delays.cover(route.corners) and delays.total(route.corners) <= Int.max_value()
+  }
+}
+
+spec fn is_arrival_of(arrival: Arrival, signal: Signal, delays: Delays) -> Bool {
   match trace_route(signal.sender, signal.receiver, signal.segments) {
     :faulty(fault) => arrival == :faulty(fault)
-    :routed(route) => arrival is :timed(timing) and timing.route == route
+    :routed(route) => arrival is :timed(timing)
+      and timing.route == route
+      and timing.delay.units == delays.total(route.corners)
   }
 }
 
 fn arrival_of(signal: Signal, delays: Delays) -> Arrival {
-  claim if succeeds { is_arrival_of(result, signal) }
+  claim succeeds == can_be_timed(signal, delays)
+  claim if succeeds { is_arrival_of(result, signal, delays) }
 
   match trace_route(signal.sender, signal.receiver, signal.segments) {
     :faulty(fault) => :faulty(fault)
@@ -90,14 +150,30 @@ fn judge(arrivals: [Arrival], tolerance: Delay) -> List<Verdict> {
     }
   }
 
+  // A lead is measured from the latest arrival.
+  claim result.map(verdict => verdict.arrival()) == arrivals
+  claim every verdict in result {
+    if verdict is :on_time(timing, lead) | :early(timing, lead) {
+      is_latest(timing.delay.units + lead.units, arrivals)
+    }
+  }
+
   latest = latest_delay(arrivals)
   arrivals.map(arrival => verdict_on(arrival, latest, tolerance))
 }
 
 // Zero if every connection is faulty.
 fn latest_delay(arrivals: [Arrival]) -> Delay {
+  claim if arrivals.any(arrival => arrival is :timed(_)) { is_latest(result.units, arrivals) }
+
   var latest: Delay = 0
-  for arrival in arrivals {
+  for done, arrival in arrivals {
+    invariant if arrivals[..done].any(one => one is :timed(_)) {
+      is_latest(latest.units, arrivals[..done])
+    } else {
+      latest == 0
+    }
+
     if arrival is :timed(timing) { latest = max(latest, timing.delay) }
   }
 
