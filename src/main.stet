@@ -7,9 +7,10 @@ import io
 import system
 import ./board { Board, Invalid }
 import ./delays { Delays }
+import ./findings { check_board }
 import ./matching { check_group, is_matched }
 import ./old_checker { copper_totals }
-import ./report { Row }
+import ./report
 
 // Checks that the signals of each group arrive together.
 data Options {
@@ -31,6 +32,22 @@ fn mistake_in(file: cli.File, invalid: Invalid) -> Failure {
 
 // Prints the report, and returns true if every group is matched.
 fn run(options: Options) -> Bool {
+  // Every group counts, and the old checker has no say.
+  claim if succeeds {
+    any Board.read(_) returned layout {
+      any Delays.read(_, _) returned speeds {
+        result == every group in layout.groups { is_matched(check_group(group, speeds)) }
+      }
+    }
+  }
+
+  // All that's printed is the report of those findings.
+  claim if succeeds {
+    any check_board(layout, speeds, _) returned sections {
+      io.printed() == report.text_of(sections, layout.layers, speeds).bytes
+    }
+  }
+
   board_source = read_file(options.board)
   layout = Board.read(board_source) catch e { fail mistake_in(options.board, e) }
   delays_source = read_file(options.delays)
@@ -40,25 +57,12 @@ fn run(options: Options) -> Bool {
     fail Failure.no_report("the old checker failed: {e.message}")
   }
 
-  var sections = List<Text>(), all_rows = List<Row>()
-  for group in layout.groups {
-    verdicts = check_group(group, speeds) catch e { fail mistake_in(options.delays, e) }
-    var rows = List<Row>()
-    for i, signal in group.signals {
-      total = copper.get(signal.name) else panic("every signal has a total")
-      rows.push(Row { name: signal.name, verdict: verdicts[i], copper: total })
-    }
-
-    sections.push(report.group_section(group, rows, layout.layers, speeds))
-    all_rows.append(rows)
-  }
-
-  sections.push(report.pass_lists(all_rows))
-  io.write_stdout(sections.join("\n")) catch e {
+  sections = check_board(layout, speeds, copper) catch e { fail mistake_in(options.delays, e) }
+  io.write_stdout(report.text_of(sections, layout.layers, speeds)) catch e {
     fail Failure.no_report("the output is incomplete: {e}")
   }
 
-  is_matched(all_rows.map(row => row.verdict))
+  sections.all(section => section.is_matched())
 }
 
 fn report_error(exit_code: u8, message: Str) -> u8 {
@@ -66,6 +70,11 @@ fn report_error(exit_code: u8, message: Str) -> u8 {
 }
 
 fn main() -> u8 {
+  // Once the command line is accepted, 0 means that every group is matched, and 1 that one isn't.
+  claim if cli.read<Options> returned _ {
+    (result == 0) == (run returned true) and (result == 1) == (run returned false)
+  }
+
   options = cli.read<Options>("trace-delay") catch e { return cli.report(e) }
   all_matched = run(options) catch failure {
     return match failure {

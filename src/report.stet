@@ -2,20 +2,24 @@
 import decimal
 import unicode
 import ./advice { ExtraLength, extra_length }
-import ./board { Group, Layer, name_at }
+import ./board { Layer, name_at }
 import ./delays { Delay, Delays, exactly }
+import ./findings { Row, Section }
 import ./geometry { Depth, Millimeters, Point }
-import ./matching { Verdict, is_matched }
-import ./old_checker { CopperTotal }
+import ./matching { Verdict }
 import ./route { Fault, Route }
 
-// What the two checks say about one signal.
-pub data Row { name: Text, verdict: Verdict, copper: CopperTotal }
+pub fn text_of(sections: [Section], layers: [Layer], delays: Delays) -> Text {
+  var parts = sections.map(section => section_text(section, layers, delays))
+  parts.push(pass_lists(sections.flat_map(section => section.rows)))
+  parts.join("\n")
+}
 
 // A heading, a table, and then what to do about each signal that fails.
-pub fn group_section(group: Group, rows: [Row], layers: [Layer], delays: Delays) -> Text {
-  outcome = if is_matched(rows.map(row => row.verdict)) { "matched" } else { "NOT MATCHED" }
-  var lines: List<Text> = ["{group.name}: {outcome} within {group.tolerance} ps"]
+fn section_text(section: Section, layers: [Layer], delays: Delays) -> Text {
+  Section { name, tolerance, rows } = section
+  outcome = if section.is_matched() { "matched" } else { "NOT MATCHED" }
+  var lines: List<Text> = ["{name}: {outcome} within {tolerance} ps"]
   for line in table_of(rows).lines() { lines.push("  {line}") }
 
   for row in rows {
@@ -24,7 +28,7 @@ pub fn group_section(group: Group, rows: [Row], layers: [Layer], delays: Delays)
       :faulty(fault) => lines.push("  {row.name} is {describe_fault(fault, layers)}")
       :early(timing, lead) => {
         choices = depths_visited(timing.route).map(depth => {
-          extra = extra_length(lead, exactly(group.tolerance), delays.rate_at(depth))
+          extra = extra_length(lead, exactly(tolerance), delays.rate_at(depth))
           "{describe_length(extra)} on {name_at(layers, depth)}"
         })
 
@@ -37,7 +41,7 @@ pub fn group_section(group: Group, rows: [Row], layers: [Layer], delays: Delays)
 }
 
 // Sets the older checker's pass list beside this one's.
-pub fn pass_lists(rows: [Row]) -> Text {
+fn pass_lists(rows: [Row]) -> Text {
   lists = [
     pass_list("pass both checks", rows, by_copper: true, by_timing: true),
     pass_list("pass only the old check", rows, by_copper: true, by_timing: false),
