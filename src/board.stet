@@ -15,6 +15,29 @@ pub data Signal { name: Name, sender: Point, receiver: Point, segments: List<Seg
 pub data Group { name: Name, tolerance: GivenDelay, signals: List<Signal> }
 pub data Board { layers: List<Layer>, groups: List<Group> }
 
+// The two differ only in the order and direction of segments.
+pub spec fn Signal.is_relisted_as(self, other: Signal) -> Bool {
+  @name == other.name
+    and @sender == other.sender
+    and @receiver == other.receiver
+    and any flipped: List<Segment> {
+      geometry.has_same_ends(@segments, flipped) and is_permutation(flipped, other.segments)
+    }
+}
+
+pub spec fn Group.is_relisted_as(self, other: Group) -> Bool {
+  @name == other.name
+    and @tolerance == other.tolerance
+    and @signals.size == other.signals.size
+    and every i, signal in @signals { signal.is_relisted_as(other.signals[i]) }
+}
+
+pub spec fn Board.is_relisted_as(self, other: Board) -> Bool {
+  @layers == other.layers
+    and @groups.size == other.groups.size
+    and every i, group in @groups { group.is_relisted_as(other.groups[i]) }
+}
+
 // A mistake in one of the user's files.
 pub data Invalid { message: Text }
 

@@ -3,6 +3,7 @@ import ./board { Board, GivenDelay, Group }
 import ./delays { Delays }
 import ./matching { Verdict, check_group, is_matched }
 import ./old_checker { CopperTotal }
+import ./report
 
 // What the two checks say about one signal.
 pub data Row { name: Text, verdict: Verdict, copper: CopperTotal }
@@ -18,11 +19,19 @@ pub fn Section.is_matched(self) -> Bool {
 
 // Returns a section for each group.
 pub fn check_board(layout: Board, delays: Delays, copper: Map<Text, CopperTotal>) -> List<Section> {
+  claim if fails {
+    any group in layout.groups { check_group(group, delays) fails _ }
+  }
+
+  claim succeeds == every group in layout.groups {
+    every signal in group.signals { matching.can_be_timed(signal, delays) }
+  }
+
   // Whatever the old checker said, each verdict is the timing check's.
   claim if succeeds {
     result.size == layout.groups.size and every i, group in layout.groups {
-      check_group(group, delays) returns verdicts
-        and is_section_of(result[i], group, verdicts, copper)
+      check_group(group, delays) returns _
+        and is_section_of(result[i], group, check_group(group, delays), copper)
     }
   }
 
@@ -57,4 +66,53 @@ fn section_of(group: Group, verdicts: [Verdict], copper: Map<Text, CopperTotal>)
   }
 
   Section { name: group.name, tolerance: group.tolerance, rows }
+}
+
+// Reordering or reversing any signal's segments changes no finding, and so neither the report, its
+// pass lists nor the exit code. That's given the same totals from the old checker, which is Python
+// and can only be tested.
+pub proof fn listing_is_ignored(
+  layout: Board,
+  other: Board,
+  delays: Delays,
+  copper: Map<Text, CopperTotal>,
+) {
+  require layout.is_relisted_as(other)
+
+  claim if check_board(layout, delays, copper) returns sections
+      and check_board(other, delays, copper) returns others {
+    sections == others
+      and report.text_of(sections, layout.layers, delays)
+        == report.text_of(others, other.layers, delays)
+  }
+
+  if check_board(layout, delays, copper) returns sections
+      and check_board(other, delays, copper) returns others {
+    prove every i in 0..sections.size { sections[i] == others[i] } by {
+      one_section(layout.groups[i], other.groups[i], sections[i], others[i], delays, copper)
+    }
+
+    prove sections == others
+  }
+}
+
+proof fn one_section(
+  group: Group,
+  other: Group,
+  a: Section,
+  b: Section,
+  delays: Delays,
+  copper: Map<Text, CopperTotal>,
+) {
+  require group.is_relisted_as(other)
+  require check_group(group, delays) returns _
+    and is_section_of(a, group, check_group(group, delays), copper)
+  require check_group(other, delays) returns _
+    and is_section_of(b, other, check_group(other, delays), copper)
+
+  claim a == b
+
+  matching.listing_is_ignored(group, other, delays)
+  prove every k in 0..a.rows.size { a.rows[k] == b.rows[k] }
+  prove a.rows == b.rows
 }

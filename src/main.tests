@@ -1,7 +1,9 @@
 // These tests run the real main on a simulated machine, with the made-up boards.
+import random { Rng }
 import server/scenarios { CommandResult, run_command, write_file }
-import ./geometry { Millimeters }
-import ./sample_boards { Drawing, SampleGroup, board_file, straight }
+import ./any_angle_model
+import ./geometry { Millimeters, Point, Segment }
+import ./sample_boards { Drawing, Plane, SampleGroup, board_file, straight }
 
 const memory: Str = embed "../boards/memory.json"
 const faults: Str = embed "../boards/faults.json"
@@ -143,4 +145,41 @@ test "lengths and delays are rounded to the nearest, and a half goes up" with sc
 test "the old checker passes a total that's exactly its tolerance short" with scenarios {
   expect row_of(9.5) == "g0s0 9.500 pass 9.500 56.050 2.950 EARLY"
   expect row_of(9.499999) == "g0s0 9.500 fail 9.500 56.050 2.951 EARLY"
+}
+
+// Enlarges a model's drawing to about a millimeter a step, and folds it onto the board's layers.
+fn on_board(drawing: Drawing) -> Drawing {
+  Drawing {
+    sender: enlarged(drawing.sender),
+    receiver: enlarged(drawing.receiver),
+    segments: drawing.segments.map(one => Segment {
+      from: enlarged(one.from),
+      to: enlarged(one.to),
+    }),
+  }
+}
+
+fn enlarged(point: Point) -> Point {
+  Point { x: point.x * 1_000_003, y: point.y * 700_001, depth: Plane.all[point.depth % 3].depth }
+}
+
+fn generated_group(edit rng: Rng) -> SampleGroup {
+  drawings = List.filled_by(6, _ => on_board(any_angle_model.draw(edit rng)))
+  signals = drawings.filter(drawing => drawing.sender != drawing.receiver) + [straight(5)]
+  SampleGroup { tolerance_ps: board.Picoseconds.units(rng.below(60_000)), signals }
+}
+
+// The proofs can't see the file's reader or the Python checker, and this runs both.
+test "the whole result ignores the order and direction of traces and vias" (seed: u64)
+    with scenarios {
+  var rng = random.new(seed)
+  groups = List.filled_by(3, _ => generated_group(edit rng))
+  relisted = groups.map(group => SampleGroup {
+    ..group,
+    signals: group.signals.map(signal => signal.relisted(edit rng)),
+  })
+
+  outcome = check(board_file(groups))
+  expect outcome.stderr == "" and outcome.stdout.contains("pass both checks")
+  expect check(board_file(relisted)) == outcome
 }

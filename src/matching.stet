@@ -1,6 +1,7 @@
 // Decides which signals of a group arrive together.
 import ./board { Group, Invalid, Signal }
 import ./delays { Delay, Delays, exactly }
+import ./geometry
 import ./route { Fault, Route, trace_route }
 
 pub data Timing { route: Route, delay: Delay }
@@ -44,7 +45,10 @@ pub fn check_group(group: Group, delays: Delays) -> List<Verdict> {
 
   // Every other signal is given its own route, and the sum of the user's delays along that route.
   claim if succeeds {
-    every i, signal in group.signals { is_arrival_of(result[i].arrival(), signal, delays) }
+    every i, signal in group.signals {
+      trace_route(signal.sender, signal.receiver, signal.segments) returns _
+        and is_arrival_of(result[i].arrival(), signal, delays)
+    }
   }
 
   // A signal passes just if its lead on the latest is within this group's own tolerance.
@@ -72,12 +76,57 @@ pub fn check_group(group: Group, delays: Delays) -> List<Verdict> {
   var arrivals = List<Arrival>()
   for done, signal in group.signals {
     invariant every i in 0..done { can_be_timed(group.signals[i], delays) }
+    invariant every one in group.signals[..done] {
+      trace_route(one.sender, one.receiver, one.segments) returns _
+    }
+
     invariant every i in 0..done { is_arrival_of(arrivals[i], group.signals[i], delays) }
 
     arrivals.push(arrival_of(signal, delays))
   }
 
   judge(arrivals, exactly(group.tolerance))
+}
+
+pub proof fn listing_is_ignored(group: Group, other: Group, delays: Delays) {
+  require group.is_relisted_as(other)
+
+  claim if check_group(group, delays) returns verdicts
+      and check_group(other, delays) returns others {
+    verdicts == others
+  }
+
+  if check_group(group, delays) returns verdicts and check_group(other, delays) returns others {
+    prove every i in 0..verdicts.size { verdicts[i].arrival() == others[i].arrival() } by {
+      one_arrival(
+        group.signals[i],
+        other.signals[i],
+        verdicts[i].arrival(),
+        others[i].arrival(),
+        delays,
+      )
+    }
+
+    prove verdicts.map(one => one.arrival()) == others.map(one => one.arrival())
+    prove every i in 0..verdicts.size { verdicts[i] == others[i] }
+  }
+}
+
+proof fn one_arrival(signal: Signal, other: Signal, a: Arrival, b: Arrival, delays: Delays) {
+  require signal.is_relisted_as(other),
+    trace_route(signal.sender, signal.receiver, signal.segments) returns _
+  require is_arrival_of(a, signal, delays), is_arrival_of(b, other, delays)
+
+  claim a == b
+
+  prove every flipped: List<geometry.Segment> {
+    if geometry.has_same_ends(signal.segments, flipped)
+        and is_permutation(flipped, other.segments) {
+      geometry.standard_listing(signal.segments) == geometry.standard_listing(other.segments)
+    }
+  } by {
+    geometry.one_standard_listing(signal.segments, flipped, other.segments)
+  }
 }
 
 // Some signal arrives at this time, and none after it.
@@ -88,7 +137,7 @@ spec fn is_latest(units: Int, arrivals: [Arrival]) -> Bool {
     }
 }
 
-spec fn can_be_timed(signal: Signal, delays: Delays) -> Bool {
+pub spec fn can_be_timed(signal: Signal, delays: Delays) -> Bool {
   match trace_route(signal.sender, signal.receiver, signal.segments) {
     :faulty(_) => true
     :routed(route) => delays.cover(route.corners) and delays.total(route.corners) <= Int.max_value()
@@ -106,6 +155,7 @@ spec fn is_arrival_of(arrival: Arrival, signal: Signal, delays: Delays) -> Bool 
 
 fn arrival_of(signal: Signal, delays: Delays) -> Arrival {
   claim succeeds == can_be_timed(signal, delays)
+  claim trace_route(signal.sender, signal.receiver, signal.segments) returns _
   claim if succeeds { is_arrival_of(result, signal, delays) }
 
   match trace_route(signal.sender, signal.receiver, signal.segments) {

@@ -1,4 +1,5 @@
 // Writes boards' files for the tests of the whole command.
+import random { Rng }
 import ./board
 import ./geometry { Millimeters, Point, Segment }
 
@@ -60,4 +61,14 @@ fn place(point: Point) -> Text {
 fn layer(point: Point) -> Text {
   plane = Plane.all.first_where(one => one.depth == point.depth) else panic("it's on a layer")
   "\"{plane.name}\""
+}
+
+// The same copper, with its segments in another order and about half of them reversed.
+pub fn Drawing.relisted(self, edit rng: Rng) -> Drawing {
+  var segments = @segments.map(one => {
+    if rng.below(2) == 0 { one } else { Segment { from: one.to, to: one.from } }
+  })
+
+  rng.shuffle(edit segments)
+  Drawing { ..self, segments }
 }
