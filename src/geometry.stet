@@ -1,5 +1,6 @@
 // Points and straight pieces of copper, in whole nanometers. A layer is known by its depth, so a
 // via is just a segment that goes straight down.
+part proofs/meeting
 
 pub type Millimeters = Decimal(6)  // One unit is a nanometer.
 
@@ -71,7 +72,8 @@ pub proof fn one_standard_listing(listed: [Segment], flipped: [Segment], shuffle
 
 // A straight stretch of copper that's as long as it can be, however many segments drew it. Along
 // one line, comparing points says which comes first.
-pub data Run { from: Point, to: Point } where from < to
+pub data Run { from: Point, to: Point }
+  where from < to, from.depth == to.depth or (from.x == to.x and from.y == to.y)
 
 // Two oriented segments lie on one line exactly when their Lines are equal.
 data Line { step: Vector, moment: [Int; 3] }
@@ -108,11 +110,24 @@ fn joined(listing: [Segment]) -> List<Run> {
 fn Run.vector(self) -> Vector { @to.minus(@from) }
 
 pub fn Run.has(self, point: Point) -> Bool {
+  claim result == @holds(Spot.at(point))
+
+  proof has_what_it_holds(self, point)
   @from <= point <= @to and @vector().cross(point.minus(@from)) == [0, 0, 0]
 }
 
 // A part of a nanometer, in its lowest terms.
-data Fraction { numerator: Int = 0, denominator: Int = 1 }
+type Fraction { numerator: Int = 0, denominator: Int = 1 }
+  claim 0 <= @numerator < @denominator and are_coprime(@numerator, @denominator)
+
+spec fn divides(divisor: Int, n: Int) -> Bool { divisor > 0 and n % divisor == 0 }
+
+spec fn are_coprime(a: Int, b: Int) -> Bool {
+  a + b > 0 and every k in 2..=a + b { not (divides(k, a) and divides(k, b)) }
+}
+
+// The numerator of `whole_part` plus this fraction.
+spec fn Fraction.scaled(self, whole_part: Int) -> Int { whole_part * @denominator + @numerator }
 
 // An exact place, which may be between whole nanometers, as where two slanted traces cross. `point`
 // is that place rounded down.
@@ -122,14 +137,44 @@ pub fn Spot.at(point: Point) -> Spot {
   Spot { point, x_excess: Fraction {}, y_excess: Fraction {} }
 }
 
+// The spot is on the center line of a trace or via with these ends. The claims about copper all
+// come down to this.
+pub spec fn Spot.is_on(self, from: Point, to: Point) -> Bool {
+  @is_in_line(from, to)
+    and is_within(@point.x, @x_excess, from.x, to.x)
+    and is_within(@point.y, @y_excess, from.y, to.y)
+    and is_within(@point.depth, Fraction {}, from.depth, to.depth)
+}
+
+// Seen from above, the way from `from` to the spot has the same slope as the way to `to`.
+spec fn Spot.is_in_line(self, from: Point, to: Point) -> Bool {
+  @x_excess.scaled(@point.x - from.x) * @y_excess.denominator * (to.y - from.y)
+    == @y_excess.scaled(@point.y - from.y) * @x_excess.denominator * (to.x - from.x)
+}
+
+spec fn is_within(whole_part: Int, excess: Fraction, a: Int, b: Int) -> Bool {
+  min(a, b) <= whole_part and whole_part + excess.numerator.sign() <= max(a, b)
+}
+
+pub spec fn Run.is_parallel_to(self, other: Run) -> Bool {
+  @vector().cross(other.vector()) == [0, 0, 0]
+}
+
+pub spec fn Run.holds(self, spot: Spot) -> Bool { spot.is_on(@from, @to) }
+
 // Where two runs touch or cross. Parallel runs never do, since `runs_of` would have joined them.
 pub fn Run.meeting(self, other: Run) -> Spot? {
+  claim every spot: Spot {
+    (result == spot) == (@holds(spot) and other.holds(spot) and not @is_parallel_to(other))
+  }
+
   if not @is_near(other) { return none }
 
   along = @vector()
   between = other.from.minus(@from)
   normal = along.cross(other.vector())
   axis = try normal.find_where(size => size != 0)
+  proof no_other_meeting(self, other, axis)
 
   // Lines can only meet if they're in one plane.
   if i128(between.x) * normal[0] + i128(between.y) * normal[1] + i128(between.depth) * normal[2]
@@ -141,13 +186,19 @@ pub fn Run.meeting(self, other: Run) -> Spot? {
   whole = normal[axis].abs()
   part = between.cross(other.vector())[axis] * normal[axis].sign()
   other_part = between.cross(along)[axis] * normal[axis].sign()
+  prove @crossing(other, axis) == Crossing { part, other_part, whole }
   if not (0 <= part <= whole and 0 <= other_part <= whole) { return none }
 
   (x, x_excess) = share(along.x, part, whole)
   (y, y_excess) = share(along.y, part, whole)
-  (depth, _) = share(along.depth, part, whole)  // One of the two is a trace, so this is exact.
+
+  // One of the two is a trace, so this one is exact.
+  (depth, _depth_excess) = share(along.depth, part, whole)
   point = Point { x: @from.x + x, y: @from.y + y, depth: @from.depth + depth }
-  Spot { point, x_excess, y_excess }
+  spot = Spot { point, x_excess, y_excess }
+  proof shares_reach_the_crossing(self, other, axis, spot, _depth_excess)
+  proof crossing_is_the_meeting(self, other, axis, spot)
+  spot
 }
 
 // A quick test that rules out most pairs of runs.
@@ -160,9 +211,12 @@ fn Run.is_near(self, other: Run) -> Bool {
 fn share(span: Span, part: Int, whole: Int) -> (Int, Fraction) {
   require 0 <= part <= whole, whole > 0
 
+  claim is_share(result.0, result.1, 0, span, part, whole)
+
   scaled = i128(span) * part
   left_over = Int(scaled.floor_mod(whole))
   common = left_over.gcd(whole)
+  proof gcd_leaves_lowest_terms(left_over, whole)
   excess = Fraction { numerator: left_over / common, denominator: whole / common }
   (Int(scaled.floor_div(whole)), excess)
 }

@@ -42,6 +42,11 @@ test "a route turns where two traces cross" {
     == through([at(0, 0), at(5, 5), at(10, 0)])
 }
 
+test "three traces through one place between nanometers aren't a loop" {
+  star = path([at(0, 0), at(1, 1)]) + path([at(0, 1), at(1, 0)]) + path([at(-1, 0), at(2, 1)])
+  expect trace_route(at(1, 1), at(2, 1), star) == through([at(1, 1), at(0, 0), at(2, 1)])
+}
+
 test "copper that's listed twice isn't a loop" {
   expect across(straight + straight + path([at(8, 0), at(2, 0)])) == across(straight)
 }
