@@ -1,6 +1,6 @@
 // Points and straight pieces of copper, in whole nanometers. A layer is known by its depth, so a
 // via is just a segment that goes straight down.
-part proofs/meeting
+part proofs/meeting, proofs/joining
 
 pub type Millimeters = Decimal(6)  // One unit is a nanometer.
 
@@ -87,20 +87,82 @@ fn line_through(run: Run) -> Line {
 
 // Joins the segments that overlap or meet end to end on one line, and leaves out those with no
 // length. The runs are in order of their starts.
-pub fn runs_of(segments: [Segment]) -> List<Run> { joined(standard_listing(segments)) }
+pub fn runs_of(segments: [Segment]) -> List<Run> {
+  // No copper is lost, and none is made up.
+  claim every spot: Spot {
+    (any run in result { run.holds(spot) }) == is_copper(spot, segments)
+  } by {
+    runs_are_the_copper(result, segments, spot)
+  }
+
+  claim are_apart(result) by { runs_are_apart(result, segments) }
+  claim are_runs_of(result, segments)
+
+  listing = standard_listing(segments)
+  runs = joined(listing)
+  proof listing_has_the_same_runs(runs, segments, listing)
+  runs
+}
+
+pub spec fn is_copper(spot: Spot, segments: [Segment]) -> Bool {
+  any segment in segments {
+    segment.from != segment.to and spot.is_on(segment.from, segment.to)
+  }
+}
+
+// The two touch, and lie along one line.
+pub spec fn Run.continues(self, other: Run) -> Bool {
+  @is_parallel_to(other) and any spot: Spot { @holds(spot) and other.holds(spot) }
+}
+
+// The runs go from left to right, and none could be joined to another.
+pub spec fn are_apart(runs: [Run]) -> Bool {
+  every j in 0..runs.size {
+    every i in 0..j {
+      runs[i].from.x <= runs[j].from.x and not runs[i].continues(runs[j])
+    }
+  }
+}
 
 fn joined(listing: [Segment]) -> List<Run> {
+  proved require every j in 0..listing.size {
+    every i in 0..j { listing[i].from <= listing[j].from }
+  }
+
+  claim are_runs_of(result, listing) by { unfold are_runs_of(result, listing) }
+
   var runs = List<Run>(), latest_on_line = Map<Line, Size>()
-  for segment in listing {
+  for done, segment in listing {
+    invariant are_in_order(runs)
+    invariant knows_latest(latest_on_line, runs)
+    invariant every run in runs { run.is_drawn_by(listing) }
+    invariant every i in 0..done { is_covered(listing[i], runs) }
+    invariant every run in runs { done > 0 and run.from <= listing[done - 1].from }
+
     if segment.from == segment.to { continue }
 
     run = Run { from: segment.from, to: segment.to }
     line = line_through(run)
+    prove line == run.line() by { unfold run.line() }
+    proof draws_itself(run, segment, listing)
+    spec before = runs
     if latest_on_line.get(line) is some(latest) and run.from <= runs[latest].to {
-      if runs[latest].to < run.to { runs[latest] = Run { from: runs[latest].from, to: run.to } }
+      if runs[latest].to < run.to {
+        proof lengthening(runs[latest], run, listing)
+        runs[latest] = Run { from: runs[latest].from, to: run.to }
+      }
+
+      prove runs[latest].covers(segment)
     } else {
       latest_on_line[line] = runs.size
       runs.push(run)
+      prove runs[runs.size - 1].covers(segment)
+    }
+
+    prove every i in 0..before.size {
+      every one in listing {
+        if before[i].covers(one) { runs[i].covers(one) }
+      }
     }
   }
 
