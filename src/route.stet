@@ -1,5 +1,5 @@
 // Traces a connection from its sender to its receiver.
-import graph { Network, UnionFind }
+import ./forest { Forest }
 import ./geometry { Point, Run, Segment, Spot, runs_of }
 
 // Each fault has a place for the designer to look.
@@ -47,19 +47,18 @@ fn route_along(runs: [Run], sender: Point, receiver: Point) -> Route {
   start = wiring.attach_pad(sender, runs)
   goal = wiring.attach_pad(receiver, runs)
 
-  network = Network.undirected(runs.size + wiring.spots.size, wiring.links.keys())
-    else panic("links only join runs and spots")
-
-  // allow(slow-guard): the list has one item.
-  is_reached = network.graph.reached([start])
-  nodes = network.graph.shortest_path(start, node => node == goal)
-    else fail Fault.gap(nearest_end(runs, is_reached, receiver) else sender)
+  node_count = runs.size + wiring.spots.size
+  is_reached = wiring.forest.joined_to(start, node_count)
+  if not is_reached[goal] {
+    fail Fault.gap(nearest_end(runs, is_reached, receiver) else sender)
+  }
 
   for index, run in runs {
     if not is_reached[index] { fail Fault.loose(run.from) }
   }
 
   // With no loops, that's the only path there is.
+  nodes = wiring.forest.trail(start, goal, node_count)
   spots = wiring.spots.keys()
   Route {
     corners: nodes.filter(node => node >= runs.size).map(node => spots[node - runs.size].point),
@@ -77,12 +76,7 @@ fn nearest_end(runs: [Run], is_reached: [Bool], receiver: Point) -> Point? {
 
 // A graph with no cycles, which links each run to the spots where it meets a pad or another run.
 // The runs are its first nodes, and the spots come after them.
-type Wiring {
-  run_count: Size,
-  spots: Map<Spot, Size> = Map(),
-  links: Set<(Int, Int)> = Set(),
-  joined: UnionFind = UnionFind.new(),
-}
+type Wiring { run_count: Size, spots: Map<Spot, Size> = Map(), forest: Forest = Forest.new() }
 
 // This fails at the first loop, so a dense mesh never has all of its crossings worked out.
 fn Wiring.of(runs: [Run]) -> Wiring {
@@ -116,7 +110,5 @@ fn Wiring.node_at(edit self, spot: Spot) -> Size {
 
 fn Wiring.link(edit self, run: Size, spot: Spot) {
   node = @node_at(spot)
-  if @links.has((run, node)) { return }
-  if not @joined.union(run, node) { fail Fault.looped(spot.point) }
-  @links.add((run, node))
+  if not @forest.link(run, node) { fail Fault.looped(spot.point) }
 }
