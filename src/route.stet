@@ -1,6 +1,9 @@
 // Traces a connection from its sender to its receiver.
+part proofs/wiring
+
 import ./forest { Forest }
 import ./geometry { Point, Run, Segment, Spot, runs_of }
+import ./ways { Stop, Way, are_joined, has_loop, is_all_joined, pad }
 
 // Each fault has a place for the designer to look.
 pub type Fault =
@@ -20,7 +23,28 @@ pub fn Route.length_nm(self) -> Int { @legs().sum(leg => leg.from.distance_to(le
 
 pub type Connection = routed(Route) | faulty(Fault)
 
+// Just one of these cases can be true of any copper.
+pub spec fn Connection.is_true_of(self, runs: [Run], sender: Point, receiver: Point) -> Bool {
+  is_through = are_joined(runs, pad(sender), pad(receiver))
+  match self {
+    :faulty(:looped(_)) => has_loop(runs)
+    :faulty(:gap(_)) => not has_loop(runs) and not is_through
+    :faulty(:loose(_)) => not has_loop(runs) and is_through and not is_all_joined(runs, pad(sender))
+    :routed(route) => not has_loop(runs)
+      and is_through
+      and is_all_joined(runs, pad(sender))
+      and every way: Way {
+        if ways.leads(runs, way.stops, pad(sender), pad(receiver)) {
+          route.corners == ways.corners_of(way.stops)
+        }
+      }
+  }
+}
+
 pub fn trace_route(sender: Point, receiver: Point, segments: [Segment]) -> Connection {
+  // Every loop and gap is found, and none is reported that isn't there.
+  claim runs_of(segments) returns _ and result.is_true_of(runs_of(segments), sender, receiver)
+
   :routed(route_along(runs_of(segments), sender, receiver) catch fault { return :faulty(fault) })
 }
 
@@ -43,9 +67,15 @@ pub proof fn listing_is_ignored(
 }
 
 fn route_along(runs: [Run], sender: Point, receiver: Point) -> Route {
+  proved require geometry.are_apart(runs)
+
+  claim if succeeds { Connection.routed(result).is_true_of(runs, sender, receiver) }
+  claim if fails fault { Connection.faulty(fault).is_true_of(runs, sender, receiver) }
+
   var wiring = Wiring.of(runs)
   start = wiring.attach_pad(sender, runs)
   goal = wiring.attach_pad(receiver, runs)
+  proof finished_wiring_tells_all(wiring, pad(sender), pad(receiver))
 
   node_count = runs.size + wiring.spots.size
   is_reached = wiring.forest.joined_to(start, node_count)
@@ -54,15 +84,15 @@ fn route_along(runs: [Run], sender: Point, receiver: Point) -> Route {
   }
 
   for index, run in runs {
+    invariant every i in 0..index { is_reached[i] }
+
     if not is_reached[index] { fail Fault.loose(run.from) }
   }
 
   // With no loops, that's the only path there is.
   nodes = wiring.forest.trail(start, goal, node_count)
-  spots = wiring.spots.keys()
-  Route {
-    corners: nodes.filter(node => node >= runs.size).map(node => spots[node - runs.size].point),
-  }
+  proof trail_is_the_only_way(wiring, nodes, pad(sender), pad(receiver))
+  Route { corners: wiring.corners_on(nodes) }
 }
 
 fn nearest_end(runs: [Run], is_reached: [Bool], receiver: Point) -> Point? {
@@ -76,39 +106,136 @@ fn nearest_end(runs: [Run], is_reached: [Bool], receiver: Point) -> Point? {
 
 // A graph with no cycles, which links each run to the spots where it meets a pad or another run.
 // The runs are its first nodes, and the spots come after them.
-type Wiring { run_count: Size, spots: Map<Spot, Size> = Map(), forest: Forest = Forest.new() }
+type Wiring {
+  runs: ProofOnly<List<Run>>,
+  run_count: Size,
+  spots: Map<Spot, Size> = Map(),
+  forest: Forest = Forest.new(),
+}
+  claim @run_count == @runs.size
+  claim every i, entry in @spots.entry_list() { entry.value == @run_count + i }
+  claim every link in @forest.links {
+    0 <= link.0 < @run_count <= link.1 < @run_count + @spots.size
+      and @runs[link.0].holds(@spots.entry_list()[link.1 - @run_count].key)
+  }
 
 // This fails at the first loop, so a dense mesh never has all of its crossings worked out.
 fn Wiring.of(runs: [Run]) -> Wiring {
-  var wiring = Wiring { run_count: runs.size }
-  for index, run in runs {
-    for later in index + 1..runs.size {
-      if runs[later].from.x > run.to.x { break }  // The rest start further right still.
+  proved require geometry.are_apart(runs)
 
-      spot = run.meeting(runs[later]) else continue
-      wiring.link(index, spot)
-      wiring.link(later, spot)
+  claim if succeeds { result.runs == runs and result.has_all_meetings() }
+  claim if fails fault { fault is :looped(_) and has_loop(runs) }
+
+  var wiring = Wiring { runs: proof_only(runs), run_count: runs.size }
+  for index in 0..runs.size {
+    invariant wiring.runs == runs
+    invariant every i in 0..index {
+      every j in i + 1..runs.size { wiring.has_meeting(i, j) }
+    }
+
+    spec before = wiring
+    wiring.link_to_later_runs(index, runs)
+    prove every i in 0..index {
+      every j in i + 1..runs.size { wiring.has_meeting(i, j) }
+    } by {
+      prove before.has_meeting(i, j)
     }
   }
 
   wiring
 }
 
-// Returns the pad's node. A pad can be anywhere along a run.
-fn Wiring.attach_pad(edit self, pad: Point, runs: [Run]) -> Size {
-  for index, run in runs {
-    if run.has(pad) { @link(index, Spot.at(pad)) }
+fn Wiring.link_to_later_runs(edit self, index: Size, runs: [Run]) {
+  proved require @runs == runs, geometry.are_apart(runs), index < runs.size
+
+  claim if succeeds {
+    @extends(old self) and every j in index + 1..runs.size { @has_meeting(index, j) }
   }
 
-  @node_at(Spot.at(pad))
+  claim if fails fault { fault is :looped(_) and has_loop(runs) }
+
+  run = runs[index]
+  for later in index + 1..runs.size {
+    invariant @extends(old self)
+    invariant every j in index + 1..later { @has_meeting(index, j) }
+
+    // The rest start further right still.
+    if runs[later].from.x > run.to.x {
+      prove every j in later..runs.size { @has_meeting(index, j) } by {
+        prove runs[j].from.x > run.to.x
+      }
+
+      break
+    }
+
+    prove not run.continues(runs[later])
+    spot = run.meeting(runs[later]) else continue
+    spec before = self
+    @link(index, spot)
+    @link(later, spot)
+    prove @extends(before)
+    prove every j in index + 1..later { @has_meeting(index, j) } by {
+      prove before.has_meeting(index, j)
+    }
+
+    prove @has_meeting(index, later)
+  }
+}
+
+// Returns the pad's node. A pad can be anywhere along a run.
+fn Wiring.attach_pad(edit self, point: Point, runs: [Run]) -> Size {
+  proved require @runs == runs
+
+  claim if succeeds {
+    @extends(old self) and @is_end(pad(point)) and result == @node_of(pad(point))
+  }
+
+  claim if fails fault { fault is :looped(_) and has_loop(runs) }
+
+  for index, run in runs {
+    invariant @extends(old self)
+    invariant every i in 0..index {
+      if runs[i].holds(Spot.at(point)) { @has_link(i, Spot.at(point)) }
+    }
+
+    if run.has(point) { @link(index, Spot.at(point)) }
+  }
+
+  @node_at(Spot.at(point))
 }
 
 fn Wiring.node_at(edit self, spot: Spot) -> Size {
+  claim @extends(old self) and @spots.get(spot) == result
+
   next = @run_count + @spots.size
   @spots.get_or_insert(spot, next)
 }
 
 fn Wiring.link(edit self, run: Size, spot: Spot) {
+  proved require ways.lies_on(@runs, :spot(spot), :run(run))
+
+  claim if succeeds { @extends(old self) and @has_link(run, spot) }
+  claim if fails fault { fault is :looped(_) and has_loop(old @runs) }
+
   node = @node_at(spot)
-  if not @forest.link(run, node) { fail Fault.looped(spot.point) }
+  spec before = self
+  proof numbering_is_exact(self, :spot(spot))
+  if not @forest.link(run, node) {
+    proof refused_link_is_a_loop(before, run, spot)
+    fail Fault.looped(spot.point)
+  }
+}
+
+fn Wiring.corners_on(self, nodes: [Int]) -> List<Point> {
+  claim result == ways.corners_of(nodes.map(node => @stop_at(node)))
+
+  spots = @spots.keys()
+  var corners = List<Point>()
+  for done, node in nodes {
+    invariant corners == ways.corners_of(nodes[..done].map(one => @stop_at(one)))
+
+    if node >= @run_count { corners.push(spots[node - @run_count].point) }
+  }
+
+  corners
 }

@@ -1,0 +1,49 @@
+// What it means for copper to be joined, looped or broken. These are the terms of the claims about
+// routes, and none of this runs.
+import ./geometry { Point, Run, Spot }
+
+// A run is known by its index.
+pub spec type Stop = spot(Spot) | run(Int)
+
+pub spec fn pad(point: Point) -> Stop { :spot(Spot.at(point)) }
+
+pub spec fn lies_on(runs: [Run], a: Stop, b: Stop) -> Bool {
+  a is :spot(spot) and b is :run(index) and 0 <= index < runs.size and runs[index].holds(spot)
+}
+
+// A way goes from a spot onto a run that holds it, along that to another spot, onto another run,
+// and so on. It never turns straight back, so it can't come out of a dead end.
+pub spec fn is_way(runs: [Run], stops: [Stop]) -> Bool {
+  stops.size > 0
+    and (every i in 1..stops.size {
+      lies_on(runs, stops[i - 1], stops[i]) or lies_on(runs, stops[i], stops[i - 1])
+    })
+    and every i in 2..stops.size { stops[i - 2] != stops[i] }
+}
+
+pub spec fn leads(runs: [Run], stops: [Stop], from: Stop, to: Stop) -> Bool {
+  is_way(runs, stops) and stops[0] == from and stops[stops.size - 1] == to
+}
+
+pub spec data Way { stops: List<Stop> }
+
+pub spec fn are_joined(runs: [Run], from: Stop, to: Stop) -> Bool {
+  any way: Way { leads(runs, way.stops, from, to) }
+}
+
+// The way comes back to the run that it started on.
+pub spec fn is_loop(runs: [Run], stops: [Stop]) -> Bool {
+  stops.size > 1 and stops[0] is :run(_) and leads(runs, stops, stops[0], stops[0])
+}
+
+pub spec fn has_loop(runs: [Run]) -> Bool {
+  any way: Way { is_loop(runs, way.stops) }
+}
+
+pub spec fn is_all_joined(runs: [Run], from: Stop) -> Bool {
+  every index in 0..runs.size { are_joined(runs, from, :run(index)) }
+}
+
+pub spec fn corners_of(stops: [Stop]) -> [Point] {
+  stops.flat_map(stop => if stop is :spot(spot) { [spot.point] } else { [] })
+}
