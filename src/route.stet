@@ -1,5 +1,5 @@
 // Traces a connection from its sender to its receiver.
-part proofs/wiring
+part proofs/wiring, proofs/dead_ends
 
 import ./forest { Forest }
 import ./geometry { Point, Run, Segment, Spot, runs_of }
@@ -64,6 +64,29 @@ pub proof fn listing_is_ignored(
   }
 
   geometry.one_standard_listing(listed, flipped, shuffled)
+}
+
+// Whatever copper is added to a sound connection, its route stays exactly as it was, unless there's
+// now a loop or loose copper. A dead end is neither, so it never adds to the delay.
+pub proof fn dead_ends_are_ignored(
+  sender: Point,
+  receiver: Point,
+  segments: [Segment],
+  more: [Segment],
+) {
+  require every segment in segments { more.has(segment) }
+
+  claim if trace_route(sender, receiver, segments) returns :routed(route)
+      and trace_route(sender, receiver, more) returns connection {
+    connection == :routed(route)
+      or has_loop(runs_of(more))
+      or not is_all_joined(runs_of(more), pad(sender))
+  }
+
+  if trace_route(sender, receiver, segments) returns :routed(route)
+      and trace_route(sender, receiver, more) returns _ {
+    route_survives(route, sender, receiver, runs_of(segments), segments, runs_of(more), more)
+  }
 }
 
 fn route_along(runs: [Run], sender: Point, receiver: Point) -> Route {

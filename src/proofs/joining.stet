@@ -389,3 +389,103 @@ proof fn no_touching(a: Run, b: Run) {
     }
   }
 }
+
+// ## More copper only makes a run longer
+
+pub spec fn Run.includes(self, other: Run) -> Bool {
+  @line() == other.line() and @from <= other.from and other.to <= @to
+}
+
+proof fn covering_is_on_one_line(a: Run, b: Run, segment: Segment) {
+  require a.covers(segment), b.covers(segment)
+
+  claim a.line() == b.line()
+
+  Segment { from, to } = segment.oriented()
+  two_points_fix_a_line(a, from, to)
+  two_points_fix_a_line(b, from, to)
+}
+
+// One of the longer runs is on this run's line at that rank, and goes on unless this one ends.
+proof fn is_still_drawn(run: Run, rank: Int, segments: [Segment], longer: [Run], more: [Segment]) {
+  require run.is_drawn_at(rank, segments), are_runs_of(longer, more)
+  require every segment in segments { more.has(segment) }
+
+  claim any other in longer { other.carries_on(run, rank) }
+
+  unfold are_runs_of(longer, more)
+  prove every segment in segments {
+    every other in longer {
+      if run.covers(segment) and other.covers(segment) { other.line() == run.line() }
+    }
+  } by {
+    covering_is_on_one_line(run, other, segment)
+  }
+
+  prove every segment in segments { is_covered(segment, longer) }
+}
+
+spec fn Run.carries_on(self, run: Run, rank: Int) -> Bool {
+  @line() == run.line()
+    and @from.rank() <= rank
+    and (rank < @to.rank() or run.to.rank() <= @to.rank())
+}
+
+pub proof fn run_is_included(
+  runs: [Run],
+  index: Int,
+  segments: [Segment],
+  longer: [Run],
+  more: [Segment],
+) {
+  require are_runs_of(runs, segments), are_runs_of(longer, more), 0 <= index < runs.size
+  require every segment in segments { more.has(segment) }
+
+  claim any other in longer { other.includes(runs[index]) }
+
+  unfold are_runs_of(runs, segments)
+  unfold are_runs_of(longer, more)
+  run = runs[index]
+  prove run.is_drawn_by(segments)
+  is_still_drawn(run, run.from.rank(), segments, longer, more)
+
+  // If the one that it starts on ended early, another would have to touch that one's end.
+  prove every i, first in longer {
+    if first.carries_on(run, run.from.rank()) { first.includes(run) }
+  } by {
+    if first.to < run.to {
+      is_still_drawn(run, first.to.rank(), segments, longer, more)
+      prove every j, next in longer { not next.carries_on(run, first.to.rank()) } by {
+        cases i < j, j < i
+      }
+    }
+  }
+}
+
+pub proof fn holds_what_it_includes(run: Run, part: Run, spot: Spot) {
+  require run.includes(part), part.holds(spot)
+
+  claim run.holds(spot)
+
+  holds_part_of_its_line(run, spot)
+  holds_part_of_its_line(part, spot)
+}
+
+pub proof fn a_turn_stays_a_turn(
+  runs: [Run],
+  segments: [Segment],
+  i: Int,
+  j: Int,
+  spot: Spot,
+  other: Run,
+) {
+  require are_runs_of(runs, segments), 0 <= i < runs.size, 0 <= j < runs.size, i != j
+  require runs[i].holds(spot), runs[j].holds(spot)
+
+  claim not (other.includes(runs[i]) and other.includes(runs[j]))
+
+  unfold are_runs_of(runs, segments)
+  holds_part_of_its_line(runs[i], spot)
+  holds_part_of_its_line(runs[j], spot)
+  prove runs[i].line() != runs[j].line() by { cases i < j }
+}

@@ -1,0 +1,104 @@
+// Why a way along some copper is still there, with the same corners, when more is added.
+part of route
+
+spec fn moved(stop: Stop, runs: [Run], longer: [Run]) -> Stop {
+  if stop is :run(index) and runs.get(index) is some(run) {
+    :run(longer.find_where(other => other.includes(run)) else -1)
+  } else {
+    stop
+  }
+}
+
+proof fn way_survives(
+  stops: [Stop],
+  runs: [Run],
+  segments: [Segment],
+  longer: [Run],
+  more: [Segment],
+) {
+  require geometry.are_runs_of(runs, segments), geometry.are_runs_of(longer, more)
+  require (every segment in segments { more.has(segment) }), ways.is_way(runs, stops)
+
+  spec after = stops.map(stop => moved(stop, runs, longer))
+  claim ways.is_way(longer, after)
+
+  prove every index, run in runs {
+    moved(:run(index), runs, longer) is :run(at)
+      and 0 <= at < longer.size
+      and longer[at].includes(run)
+  } by {
+    geometry.run_is_included(runs, index, segments, longer, more)
+  }
+
+  prove every i in 1..stops.size {
+    ways.lies_on(longer, after[i - 1], after[i]) or ways.lies_on(longer, after[i], after[i - 1])
+  } by {
+    still_lies_on(stops[i - 1], stops[i], runs, longer)
+    still_lies_on(stops[i], stops[i - 1], runs, longer)
+  }
+
+  prove every i in 2..stops.size { after[i - 2] != after[i] } by {
+    prove ways.lies_on(runs, stops[i - 2], stops[i - 1])
+      or ways.lies_on(runs, stops[i - 1], stops[i - 2])
+    prove ways.lies_on(runs, stops[i - 1], stops[i]) or ways.lies_on(runs, stops[i], stops[i - 1])
+    if stops[i - 2] is :run(a)
+        and stops[i - 1] is :spot(spot)
+        and stops[i] is :run(b)
+        and after[i] is :run(at) {
+      geometry.a_turn_stays_a_turn(runs, segments, a, b, spot, longer[at])
+    }
+  }
+}
+
+proof fn still_lies_on(a: Stop, b: Stop, runs: [Run], longer: [Run]) {
+  require every index, run in runs {
+    moved(:run(index), runs, longer) is :run(at)
+      and 0 <= at < longer.size
+      and longer[at].includes(run)
+  }
+
+  claim if ways.lies_on(runs, a, b) {
+    ways.lies_on(longer, moved(a, runs, longer), moved(b, runs, longer))
+  }
+
+  if ways.lies_on(runs, a, b)
+      and a is :spot(spot)
+      and b is :run(index)
+      and moved(b, runs, longer) is :run(at) {
+    geometry.holds_what_it_includes(longer[at], runs[index], spot)
+  }
+}
+
+proof fn corners_stay(stops: [Stop], runs: [Run], longer: [Run]) {
+  claim ways.corners_of(stops.map(stop => moved(stop, runs, longer))) == ways.corners_of(stops)
+}
+
+proof fn route_survives(
+  route: Route,
+  sender: Point,
+  receiver: Point,
+  runs: [Run],
+  segments: [Segment],
+  longer: [Run],
+  more: [Segment],
+) {
+  require geometry.are_runs_of(runs, segments), geometry.are_runs_of(longer, more)
+  require every segment in segments { more.has(segment) }
+  require Connection.routed(route).is_true_of(runs, sender, receiver)
+
+  spec is_kept = any way: Way {
+    ways.leads(longer, way.stops, pad(sender), pad(receiver))
+      and ways.corners_of(way.stops) == route.corners
+  }
+
+  claim is_kept
+
+  prove every first: Way {
+    if ways.leads(runs, first.stops, pad(sender), pad(receiver)) { is_kept }
+  } by {
+    way_survives(first.stops, runs, segments, longer, more)
+    corners_stay(first.stops, runs, longer)
+    after = Way { stops: first.stops.map(stop => moved(stop, runs, longer)) }
+    prove ways.leads(longer, after.stops, pad(sender), pad(receiver))
+  }
+}
