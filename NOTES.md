@@ -24,4 +24,4 @@
 - A board with no groups is refused, as are an empty group, an unknown field, a repeated group or signal name, and two layers at one depth. So a signal is in just one group. A group of one signal is matched if its connection is sound.
 - The delays may name layers that the board doesn't have. A layer's delay is above 0 and at most 1,000 ps/mm, a passage or tolerance is at most 1,000,000 ps, and a route of over 9 ms is refused.
 - Each straight stretch is measured to the nanometer, rounded down, and delays are compared with no more rounding. "early ps" is rounded up when it's printed. "path mm" includes the height traveled in vias.
-- A length is advised for each layer that the route visits, and any one of them will do. If the tolerance is so fine that no whole number of micrometers fits, the advice reads "1.667 mm or just under".
+- A length is advised for each layer that the route visits, and any one of them will do. If the tolerance is so fine that no whole number of micrometers fits, the advice reads "1.667 mm (just under)": the length needed is between 1.666 and 1.667 mm, and is neither.

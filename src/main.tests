@@ -49,7 +49,7 @@ test "the advice covers each layer that the route uses" with scenarios {
   strict = matched.replace(`"tolerance_ps": 1`, `"tolerance_ps": 0`)
   slow_bottom = sample_delays.replace(`"bottom": 5.9`, `"bottom": 6`)
   expect check(strict, slow_bottom).stdout.contains(
-    "D_P needs another 0.119 mm or just under on top, or 0.117 mm or just under on bottom\n"
+    "D_P needs another 0.119 mm (just under) on top, or 0.117 mm (just under) on bottom\n"
   )
 }
 
@@ -182,4 +182,14 @@ test "the whole result ignores the order and direction of traces and vias" (seed
   outcome = check(board_file(groups))
   expect outcome.stderr == "" and outcome.stdout.contains("pass both checks")
   expect check(board_file(relisted)) == outcome
+}
+
+// A micrometer takes 0.0059 ps, so no whole number of them makes up half a micrometer's lead.
+test "a length that would make the signal the late one isn't advised" with scenarios {
+  group = SampleGroup { tolerance_ps: 0, signals: [straight(9), straight(10.0005)] }
+  expect check(board_file([group])).stdout
+    .contains("g0s0 needs another 1.001 mm (just under) on top\n")
+
+  too_long = SampleGroup { ..group, signals: [straight(10.001), straight(10.0005)] }
+  expect check(board_file([too_long])).stdout.contains("g0s1 needs")
 }

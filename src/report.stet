@@ -110,7 +110,10 @@ fn depths_visited(route: Route) -> List<Depth> {
 fn describe_length(extra: ExtraLength) -> Text {
   least = decimal.text(extra.least, 3)
   if extra.least < extra.most { return "{least} to {decimal.text(extra.most, 3)} mm" }
-  if extra.least == extra.most { "{least} mm" } else { "{least} mm or just under" }
+  if extra.least == extra.most { return "{least} mm" }
+
+  // The whole of `least` would make the signal the late one.
+  "{least} mm (just under)"
 }
 
 fn place(point: Point, layers: [Layer]) -> Text {
