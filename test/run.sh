@@ -13,3 +13,11 @@ expect_report() {
 expect_report matched 0
 expect_report memory 1
 expect_report faults 1
+
+# A report that couldn't be written mustn't look like a board that passed.
+if [ -c /dev/full ]; then
+  code=0
+  "$PROGRAM" "$project/boards/matched.json" "$project/boards/delays.json" > /dev/full 2> err || code=$?
+  test "$code" = 3
+  grep -q "the output is incomplete" err
+fi
