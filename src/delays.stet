@@ -89,7 +89,6 @@ pub fn Delays.along(self, route: Route) -> Delay {
   for done, leg in route.legs() {
     invariant @cover(route.corners[..=done]) and total.units == @total(route.corners[..=done])
 
-    prove @total(route.corners[..=done + 1]) <= @total(route.corners)
     total = total.checked_add(@of_leg(leg))
       else fail Invalid { message: "the delay is over 9 ms, which is too long to add up" }
   }

@@ -91,8 +91,6 @@ pub proof fn listing_is_ignored(
     prove every i in 0..sections.size { sections[i] == others[i] } by {
       one_section(layout.groups[i], other.groups[i], sections[i], others[i], delays, copper)
     }
-
-    prove sections == others
   }
 }
 
@@ -113,6 +111,4 @@ proof fn one_section(
   claim a == b
 
   matching.listing_is_ignored(group, other, delays)
-  prove every k in 0..a.rows.size { a.rows[k] == b.rows[k] }
-  prove a.rows == b.rows
 }

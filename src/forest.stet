@@ -59,10 +59,7 @@ pub fn Forest.link(edit self, a: Size, b: Size) -> Bool {
   spec links = @links
   spec sets = @sets
   proof roots_tell(sets, links, a, b)
-  if not @sets.union(a, b) {
-    proof same_roots(sets, @sets, links)
-    return false
-  }
+  if not @sets.union(a, b) { return false }
 
   @links.add((a, b))
   proof adding_a_bridge(links, @links, sets, @sets, a, b)

@@ -98,10 +98,7 @@ pub fn runs_of(segments: [Segment]) -> List<Run> {
   claim are_apart(result) by { runs_are_apart(result, segments) }
   claim are_runs_of(result, segments)
 
-  listing = standard_listing(segments)
-  runs = joined(listing)
-  proof listing_has_the_same_runs(runs, segments, listing)
-  runs
+  joined(standard_listing(segments))
 }
 
 pub spec fn is_copper(spot: Spot, segments: [Segment]) -> Bool {

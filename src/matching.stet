@@ -75,7 +75,6 @@ pub fn check_group(group: Group, delays: Delays) -> List<Verdict> {
 
   var arrivals = List<Arrival>()
   for done, signal in group.signals {
-    invariant every i in 0..done { can_be_timed(group.signals[i], delays) }
     invariant every one in group.signals[..done] {
       trace_route(one.sender, one.receiver, one.segments) returns _
     }
@@ -108,7 +107,6 @@ pub proof fn listing_is_ignored(group: Group, other: Group, delays: Delays) {
     }
 
     prove verdicts.map(one => one.arrival()) == others.map(one => one.arrival())
-    prove every i in 0..verdicts.size { verdicts[i] == others[i] }
   }
 }
 

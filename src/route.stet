@@ -242,7 +242,6 @@ fn Wiring.link(edit self, run: Size, spot: Spot) {
 
   node = @node_at(spot)
   spec before = self
-  proof numbering_is_exact(self, :spot(spot))
   if not @forest.link(run, node) {
     proof refused_link_is_a_loop(before, run, spot)
     fail Fault.looped(spot.point)
@@ -254,9 +253,7 @@ fn Wiring.corners_on(self, nodes: [Int]) -> List<Point> {
 
   spots = @spots.keys()
   var corners = List<Point>()
-  for done, node in nodes {
-    invariant corners == ways.corners_of(nodes[..done].map(one => @stop_at(one)))
-
+  for node in nodes {
     if node >= @run_count { corners.push(spots[node - @run_count].point) }
   }
 

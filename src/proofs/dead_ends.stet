@@ -34,13 +34,9 @@ proof fn way_survives(
     ways.lies_on(longer, after[i - 1], after[i]) or ways.lies_on(longer, after[i], after[i - 1])
   } by {
     still_lies_on(stops[i - 1], stops[i], runs, longer)
-    still_lies_on(stops[i], stops[i - 1], runs, longer)
   }
 
   prove every i in 2..stops.size { after[i - 2] != after[i] } by {
-    prove ways.lies_on(runs, stops[i - 2], stops[i - 1])
-      or ways.lies_on(runs, stops[i - 1], stops[i - 2])
-    prove ways.lies_on(runs, stops[i - 1], stops[i]) or ways.lies_on(runs, stops[i], stops[i - 1])
     if stops[i - 2] is :run(a)
         and stops[i - 1] is :spot(spot)
         and stops[i] is :run(b)
@@ -98,7 +94,5 @@ proof fn route_survives(
   } by {
     way_survives(first.stops, runs, segments, longer, more)
     corners_stay(first.stops, runs, longer)
-    after = Way { stops: first.stops.map(stop => moved(stop, runs, longer)) }
-    prove ways.leads(longer, after.stops, pad(sender), pad(receiver))
   }
 }

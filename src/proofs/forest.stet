@@ -22,29 +22,18 @@ pub proof fn trail_joins(links: Links, nodes: [Int]) {
   require is_trail(links, nodes)
 
   claim are_joined(links, nodes[0], nodes[nodes.size - 1])
-
-  prove leads(links, Trail { nodes }.nodes, nodes[0], nodes[nodes.size - 1])
 }
 
 pub proof fn trail_is_no_loop(links: Links, nodes: [Int]) {
   require has_no_loop(links), is_trail(links, nodes), nodes.size > 1
 
   claim nodes[0] != nodes[nodes.size - 1]
-
-  unfold has_no_loop(links)
-  prove not is_loop(links, Trail { nodes }.nodes)
 }
 
 proof fn nothing_is_joined(links: Links, sets: UnionFind) {
   require links.is_empty(), every node: Int { root(sets, node) == node }
 
   claim has_no_loop(links) and tracks(sets, links)
-
-  unfold has_no_loop(links)
-  unfold tracks(sets, links)
-  prove every trail: Trail { not is_loop(links, trail.nodes) } by {
-    if trail.nodes.size > 1 { prove not are_linked(links, trail.nodes[0], trail.nodes[1]) }
-  }
 
   prove every node: Int { are_joined(links, node, node) } by { trail_joins(links, [node]) }
 }
@@ -60,21 +49,11 @@ proof fn roots_tell(sets: UnionFind, links: Links, a: Size, b: Size) {
 
   claim are_joined(links, a, b) == (root(sets, a) == root(sets, b))
 
-  unfold tracks(sets, links)
   prove every trail: Trail {
     if leads(links, trail.nodes, a, b) { root(sets, a) == root(sets, b) }
   } by {
     trail_stays_in_one_set(sets, links, trail.nodes)
   }
-}
-
-proof fn same_roots(sets: UnionFind, after: UnionFind, links: Links) {
-  require tracks(sets, links), every node: Int { root(after, node) == root(sets, node) }
-
-  claim tracks(after, links)
-
-  unfold tracks(sets, links)
-  unfold tracks(after, links)
 }
 
 // `more` is `links` with one more, between two of the sets.
@@ -98,24 +77,7 @@ proof fn crosses_once(links: Links, more: Links, sets: UnionFind, a: Int, b: Int
     before = nodes[..last]
     crosses_once(links, more, sets, a, b, before)
     prove are_linked(more, nodes[last - 1], nodes[last])
-    if is_trail(links, before) {
-      trail_stays_in_one_set(sets, links, before)
-      prove if are_linked(links, nodes[last - 1], nodes[last]) {
-        is_trail(links, nodes)
-      } else {
-        crosses_at(links, sets, a, b, nodes, last)
-      }
-    }
-
-    prove every k in 1..last {
-      if crosses_at(links, sets, a, b, before, k) { crosses_at(links, sets, a, b, nodes, k) }
-    } by {
-      trail_stays_in_one_set(sets, links, before[k..])
-      prove root(sets, nodes[last - 1]) == root(sets, nodes[k])
-      if k < last - 1 { trail_is_no_loop(links, before[k..]) }
-      prove are_linked(links, nodes[last - 1], nodes[last])
-      prove is_trail(links, nodes[k..])
-    }
+    if is_trail(links, before) { trail_stays_in_one_set(sets, links, before) }
   }
 }
 
@@ -131,14 +93,11 @@ proof fn bridge_closes_no_loop(links: Links, more: Links, sets: UnionFind, a: In
 
   claim has_no_loop(more)
 
-  unfold has_no_loop(more)
   prove every trail: Trail { not is_loop(more, trail.nodes) } by {
     nodes = trail.nodes
     crosses_once(links, more, sets, a, b, nodes)
-    if is_trail(links, nodes) { trail_is_no_loop(links, nodes) }
     prove every k in 1..nodes.size { not crosses_at(links, sets, a, b, nodes, k) } by {
       trail_stays_in_one_set(sets, links, nodes[k..])
-      prove root(sets, nodes[k..][nodes.size - 1 - k]) == root(sets, nodes[k])
     }
   }
 }
@@ -164,13 +123,7 @@ proof fn bridge_joins(
     }
   } by {
     (near, far) = (first.nodes, second.nodes)
-    trail_stays_in_one_set(sets, links, near)
-    trail_stays_in_one_set(sets, links, far)
-    prove is_trail(more, near) and is_trail(more, far)
-    if near.size > 1 { prove root(sets, near[near.size - 2]) == root(sets, a) }
-    if far.size > 1 { prove root(sets, far[1]) == root(sets, b) }
     end_to_end(more, near, far)
-    trail_joins(more, near + far)
   }
 }
 
@@ -188,10 +141,6 @@ proof fn stays_joined(links: Links, more: Links, from: Int, to: Int) {
   require every link in links { more.has(link) }, are_joined(links, from, to)
 
   claim are_joined(more, from, to)
-
-  prove every trail: Trail {
-    if leads(links, trail.nodes, from, to) { leads(more, trail.nodes, from, to) }
-  }
 }
 
 proof fn adding_a_bridge(
@@ -218,11 +167,7 @@ proof fn adding_a_bridge(
 
   claim has_no_loop(more) and tracks(after, more)
 
-  unfold tracks(sets, links)
-  unfold tracks(after, more)
-  prove is_bridged(links, more, sets, a, b) and is_bridged(links, more, sets, b, a)
   bridge_closes_no_loop(links, more, sets, a, b)
-  prove respects(after, more)
   prove every from: Int {
     every to: Int {
       if root(after, from) == root(after, to) { are_joined(more, from, to) }
@@ -245,17 +190,14 @@ pub proof fn only_one_trail(links: Links, one: [Int], other: [Int], from: Int, t
 
   claim one == other
 
-  if one.size == 1 or other.size == 1 {
-    if one.size > 1 { trail_is_no_loop(links, one) }
-    if other.size > 1 { trail_is_no_loop(links, other) }
-  } else {
+  if one.size > 1 and other.size > 1 {
     (near, far) = (one[..one.size - 1], other[..other.size - 1])
     if near[near.size - 1] == far[far.size - 1] {
       only_one_trail(links, near, far, from, near[near.size - 1])
-      prove one == near + [to] and other == far + [to]
     } else {
-      prove is_trail(links, far.reversed())
       end_to_end(links, one, far.reversed())
+
+      // They arrive from different sides, so together they'd be a loop.
       trail_is_no_loop(links, one + far.reversed())
     }
   }

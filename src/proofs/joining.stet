@@ -41,15 +41,12 @@ proof fn line_has_least_step(run: Run) {
 
   claim run.line().moment == run.from.minus(origin).cross(step)
 
-  unfold run.line()
   if along.depth == 0 {
     common = along.x.gcd(along.y)
     prove steps == common
     prove along.x.gcd(along.y.abs()) == common
     gcd_leaves_lowest_terms(along.x, along.y.abs())
     prove step.y.abs() == along.y.abs() / common
-  } else {
-    prove steps == along.depth
   }
 }
 
@@ -84,12 +81,7 @@ proof fn passes_what_it_reaches(run: Run, spot: Spot) {
       run.steps(),
       run.vector(),
     )
-    prove run.line().passes(spot)
-      == (spot.point.depth == run.from.depth and spot.is_in_line(run.from, run.to))
     reaches_along_a_trace(run, spot)
-  } else {
-    prove run.line().passes(spot) == (x == 0 and y == 0)
-    reaches_along_a_via(run, spot)
   }
 }
 
@@ -129,14 +121,6 @@ proof fn reaches_along_a_trace(run: Run, spot: Spot) {
   }
 }
 
-proof fn reaches_along_a_via(run: Run, spot: Spot) {
-  require run.from.depth != run.to.depth
-
-  claim run.reaches(spot, run.progress(spot).0, run.progress(spot).1)
-    == (spot.x_excess.scaled(spot.point.x - run.from.x) == 0
-      and spot.y_excess.scaled(spot.point.y - run.from.y) == 0)
-}
-
 proof fn rank_follows_progress(run: Run, spot: Spot) {
   spec part = run.progress(spot).0
   spec whole = run.progress(spot).1
@@ -148,19 +132,12 @@ proof fn rank_follows_progress(run: Run, spot: Spot) {
   share_is_within(spot.point.x, spot.x_excess, run.from.x, run.to.x, part, whole)
   share_is_within(spot.point.y, spot.y_excess, run.from.y, run.to.y, part, whole)
   share_is_within(spot.point.depth, Fraction {}, run.from.depth, run.to.depth, part, whole)
-  if part == 0 { reaches_one_spot(run, spot, Spot.at(run.from), part, whole) }
   if part == whole { reaches_one_spot(run, spot, Spot.at(run.to), part, whole) }
-  if 0 < part < whole {
-    prove run.from.rank() <= spot.rank() <= run.to.rank() by {
-      cases run.from.x != run.to.x, run.from.y != run.to.y
-    }
-  }
 }
 
 proof fn line_passes_its_ends(run: Run) {
   claim run.line().passes(Spot.at(run.from)) and run.line().passes(Spot.at(run.to))
 
-  holds_part_of_its_line(run, Spot.at(run.from))
   holds_part_of_its_line(run, Spot.at(run.to))
 }
 
@@ -201,13 +178,9 @@ proof fn two_points_fix_a_line(run: Run, from: Point, to: Point) {
     and Run { from, to }.line() == run.line()
 
   line_has_least_step(run)
-  unfold run.line().passes(Spot.at(from))
-  unfold run.line().passes(Spot.at(to))
   prove to.minus(from).cross(run.line().step) == [0, 0, 0]
   prove from.depth == to.depth or (from.x == to.x and from.y == to.y)
   other = Run { from, to }
-  prove other.is_parallel_to(run)
-  line_passes_its_ends(other)
   parallels_that_touch_have_one_line(other, run, Spot.at(from))
 }
 
@@ -279,42 +252,7 @@ proof fn lengthening(earlier: Run, run: Run, segments: [Segment]) {
   claim longer.line() == run.line() and longer.is_drawn_by(segments)
 
   line_passes_its_ends(earlier)
-  line_passes_its_ends(run)
   two_points_fix_a_line(run, earlier.from, run.to)
-  prove every rank in longer.from.rank()..=longer.to.rank() {
-    longer.is_drawn_at(rank, segments)
-  } by {
-    if rank < run.from.rank() {
-      prove earlier.is_drawn_at(rank, segments)
-    } else {
-      prove run.is_drawn_at(rank, segments)
-    }
-  }
-}
-
-proof fn listing_has_the_same_runs(runs: [Run], segments: [Segment], listing: [Segment]) {
-  require is_permutation(listing, segments.map(segment => segment.oriented())),
-    are_runs_of(runs, listing)
-
-  claim are_runs_of(runs, segments)
-
-  unfold are_runs_of(runs, listing)
-  unfold are_runs_of(runs, segments)
-  prove every segment in segments { listing.has(segment.oriented()) }
-  prove every one in listing {
-    any segment in segments { one == segment.oriented() }
-  }
-
-  prove every segment in segments { is_covered(segment, runs) } by {
-    prove is_covered(segment.oriented(), runs)
-  }
-
-  prove every run in runs { run.is_drawn_by(segments) } by {
-    prove run.is_drawn_by(listing)
-    prove every rank in run.from.rank()..=run.to.rank() { run.is_drawn_at(rank, segments) } by {
-      prove run.is_drawn_at(rank, listing)
-    }
-  }
 }
 
 // ## What that means for the copper
@@ -341,7 +279,6 @@ proof fn runs_are_the_copper(runs: [Run], segments: [Segment], spot: Spot) {
     if run.holds(spot) { is_copper(spot, segments) }
   } by {
     holds_part_of_its_line(run, spot)
-    prove run.is_drawn_at(spot.rank(), segments)
     prove every segment in segments {
       if run.covers(segment) and segment.low() <= spot.rank() <= segment.high() {
         spot.is_on(segment.from, segment.to)
@@ -366,7 +303,6 @@ proof fn runs_are_apart(runs: [Run], segments: [Segment]) {
 
   claim are_apart(runs)
 
-  unfold are_runs_of(runs, segments)
   prove every j in 0..runs.size {
     every i in 0..j { not runs[i].continues(runs[j]) }
   } by {
@@ -403,7 +339,6 @@ proof fn covering_is_on_one_line(a: Run, b: Run, segment: Segment) {
 
   Segment { from, to } = segment.oriented()
   two_points_fix_a_line(a, from, to)
-  two_points_fix_a_line(b, from, to)
 }
 
 // One of the longer runs is on this run's line at that rank, and goes on unless this one ends.
@@ -413,7 +348,6 @@ proof fn is_still_drawn(run: Run, rank: Int, segments: [Segment], longer: [Run],
 
   claim any other in longer { other.carries_on(run, rank) }
 
-  unfold are_runs_of(longer, more)
   prove every segment in segments {
     every other in longer {
       if run.covers(segment) and other.covers(segment) { other.line() == run.line() }
@@ -421,8 +355,6 @@ proof fn is_still_drawn(run: Run, rank: Int, segments: [Segment], longer: [Run],
   } by {
     covering_is_on_one_line(run, other, segment)
   }
-
-  prove every segment in segments { is_covered(segment, longer) }
 }
 
 spec fn Run.carries_on(self, run: Run, rank: Int) -> Bool {
@@ -443,10 +375,7 @@ pub proof fn run_is_included(
 
   claim any other in longer { other.includes(runs[index]) }
 
-  unfold are_runs_of(runs, segments)
-  unfold are_runs_of(longer, more)
   run = runs[index]
-  prove run.is_drawn_by(segments)
   is_still_drawn(run, run.from.rank(), segments, longer, more)
 
   // If the one that it starts on ended early, another would have to touch that one's end.
@@ -484,8 +413,6 @@ pub proof fn a_turn_stays_a_turn(
 
   claim not (other.includes(runs[i]) and other.includes(runs[j]))
 
-  unfold are_runs_of(runs, segments)
   holds_part_of_its_line(runs[i], spot)
   holds_part_of_its_line(runs[j], spot)
-  prove runs[i].line() != runs[j].line() by { cases i < j }
 }

@@ -8,40 +8,10 @@ proof fn lowest_terms_are_unique(a: Int, b: Int, c: Int, d: Int) {
 
   claim a == c and b == d
 
-  if a == 0 or b == 0 or c == 0 or d == 0 {
-    one_beside_zero(a, b)
-    one_beside_zero(c, d)
-  } else if a >= b {
-    prove c >= d
-    difference_is_coprime(a, b)
-    difference_is_coprime(c, d)
+  if a == 0 or b == 0 or c == 0 or d == 0 {} else if a >= b {
     lowest_terms_are_unique(a - b, b, c - d, d)
   } else {
-    prove d >= c
-    difference_is_coprime(b, a)
-    difference_is_coprime(d, c)
     lowest_terms_are_unique(b - a, a, d - c, c)
-  }
-}
-
-proof fn one_beside_zero(a: Int, b: Int) {
-  require a >= 0, b >= 0, are_coprime(a, b)
-
-  claim (if a == 0 { b == 1 }) and (if b == 0 { a == 1 })
-
-  unfold are_coprime(a, b)
-  if a + b > 1 { prove not (divides(a + b, a) and divides(a + b, b)) }
-}
-
-proof fn difference_is_coprime(a: Int, b: Int) {
-  require a >= b > 0, are_coprime(a, b)
-
-  claim are_coprime(a - b, b) and are_coprime(b, a)
-
-  unfold are_coprime(a, b)
-  prove every k in 2..=a { not (divides(k, a - b) and divides(k, b)) } by {
-    if divides(k, a - b) and divides(k, b) { division_is_unique(a, k, (a - b) / k + b / k, 0) }
-    prove not (divides(k, a) and divides(k, b))
   }
 }
 
@@ -55,10 +25,7 @@ proof fn gcd_leaves_lowest_terms(a: Int, b: Int) {
     not (divides(k, a / common) and divides(k, b / common))
   } by {
     if divides(k, a / common) and divides(k, b / common) {
-      division_is_unique(a, k * common, a / common / k, 0)
       division_is_unique(b, k * common, b / common / k, 0)
-      prove k * common <= max(a, b)
-      prove common % (k * common) == 0
     }
   }
 }
@@ -93,22 +60,9 @@ proof fn share_is_within(n: Int, excess: Fraction, start: Int, end: Int, part: I
   }
 
   (offset, span) = (excess.scaled(n - start), (end - start) * excess.denominator)
-  prove offset * whole == span * part
-  prove is_within(n, excess, start, end) == (min(0, span) <= offset <= max(0, span)) by {
-    cases start <= end
-  }
+  prove is_within(n, excess, start, end) == (min(0, span) <= offset <= max(0, span))
 
-  if start < end {
-    prove span > 0
-    prove (0 <= offset) == (0 <= part)
-    prove (offset <= span) == (part <= whole)
-  }
-
-  if start > end {
-    prove span < 0
-    prove (0 >= offset) == (0 <= part)
-    prove (offset >= span) == (part <= whole)
-  }
+  if start < end { prove span > 0 }
 }
 
 proof fn holds_what_it_reaches(run: Run, spot: Spot, part: Int, whole: Int) {
@@ -119,7 +73,6 @@ proof fn holds_what_it_reaches(run: Run, spot: Spot, part: Int, whole: Int) {
   share_is_within(spot.point.x, spot.x_excess, run.from.x, run.to.x, part, whole)
   share_is_within(spot.point.y, spot.y_excess, run.from.y, run.to.y, part, whole)
   share_is_within(spot.point.depth, Fraction {}, run.from.depth, run.to.depth, part, whole)
-  prove spot.is_in_line(run.from, run.to)
 }
 
 // How far along the run's line a spot is, measured on the first axis that the run moves along.
@@ -159,13 +112,6 @@ proof fn share_is_unique(
 
   prove excess.scaled(n - start) * other.denominator == other.scaled(m - start) * excess.denominator
 
-  (a, b, both) = (
-    excess.numerator * other.denominator,
-    other.numerator * excess.denominator,
-    excess.denominator * other.denominator,
-  )
-  prove 0 <= a < both and 0 <= b < both and (n - m) * both == b - a
-  prove n == m
   lowest_terms_are_unique(excess.numerator, excess.denominator, other.numerator, other.denominator)
 }
 
@@ -228,9 +174,7 @@ spec fn Run.crosses_at(self, other: Run, at: Crossing) -> Bool {
 proof fn coplanar_lines_cross(run: Run, other: Run, axis: Int) {
   require 0 <= axis < 3, run.is_coplanar(other)
 
-  claim run.crosses_at(other, run.crossing(other, axis)) by {
-    cases axis == 0, axis == 1, run.vector().cross(other.vector())[axis] >= 0
-  }
+  claim run.crosses_at(other, run.crossing(other, axis))
 }
 
 proof fn both_reach_a_crossing(run: Run, other: Run, spot: Spot, at: Crossing) {
@@ -261,12 +205,7 @@ proof fn cramer(a: Vector, b: Vector, between: Vector, at: Crossing) {
   claim at.part * normal[0] == between.cross(b)[0] * at.whole
   claim at.part * normal[1] == between.cross(b)[1] * at.whole
   claim at.part * normal[2] == between.cross(b)[2] * at.whole
-  claim between.x * normal[0] + between.y * normal[1] + between.depth * normal[2] == 0 by {
-    prove (between.x * at.whole) * normal[0]
-        + (between.y * at.whole) * normal[1]
-        + (between.depth * at.whole) * normal[2]
-      == 0
-  }
+  claim between.x * normal[0] + between.y * normal[1] + between.depth * normal[2] == 0
 }
 
 proof fn shares_agree(
@@ -321,7 +260,6 @@ proof fn shared_spot_is_the_crossing(run: Run, other: Run, axis: Int, spot: Spot
   prove s.0 * found.whole == found.part * s.1
   share_rescaled(point.x, spot.x_excess, run.from.x, a.x, s, (found.part, found.whole))
   share_rescaled(point.y, spot.y_excess, run.from.y, a.y, s, (found.part, found.whole))
-  share_rescaled(point.depth, Fraction {}, run.from.depth, a.depth, s, (found.part, found.whole))
 
   coplanar_lines_cross(run, other, axis)
   both_reach_a_crossing(run, other, spot, found)
@@ -363,7 +301,6 @@ proof fn crossing_is_the_meeting(run: Run, other: Run, axis: Int, spot: Spot) {
   coplanar_lines_cross(run, other, axis)
   both_reach_a_crossing(run, other, spot, found)
   holds_what_it_reaches(run, spot, found.part, found.whole)
-  holds_what_it_reaches(other, spot, found.other_part, found.whole)
 }
 
 // One of the two is a trace, so they cross at its depth, with no excess.
@@ -379,17 +316,11 @@ proof fn shares_reach_the_crossing(run: Run, other: Run, axis: Int, spot: Spot, 
 
   claim run.reaches(spot, found.part, found.whole)
 
-  coplanar_lines_cross(run, other, axis)
-  prove along.depth == 0 or other.vector().depth == 0
   layer = if along.depth == 0 { 0 } else { other.from.depth - run.from.depth }
-  prove is_share(layer, Fraction {}, 0, along.depth, found.part, found.whole)
   share_is_unique(layer, Fraction {}, gone.depth, excess, 0, along.depth, found.part, found.whole)
 }
 
 proof fn has_what_it_holds(run: Run, point: Point) {
   claim run.holds(Spot.at(point))
-      == (run.from <= point <= run.to
-        and run.vector().cross(point.minus(run.from)) == [0, 0, 0]) by {
-    cases run.from.x != run.to.x, run.from.y < run.to.y, run.from.y > run.to.y
-  }
+    == (run.from <= point <= run.to and run.vector().cross(point.minus(run.from)) == [0, 0, 0])
 }

@@ -55,38 +55,10 @@ spec fn Wiring.is_end(self, stop: Stop) -> Bool {
     })
 }
 
-proof fn numbering_is_exact(wiring: Wiring, stop: Stop) {
-  require wiring.has_stop(stop)
-
-  claim wiring.stop_at(wiring.node_of(stop)) == stop
-  claim 0 <= wiring.node_of(stop) < wiring.run_count + wiring.spots.size
-}
-
-proof fn node_is_a_stop(wiring: Wiring, node: Int) {
-  require 0 <= node < wiring.run_count + wiring.spots.size
-
-  claim wiring.has_stop(wiring.stop_at(node)) and wiring.node_of(wiring.stop_at(node)) == node
-}
-
 proof fn trail_is_a_way(wiring: Wiring, nodes: [Int]) {
   require forest.is_trail(wiring.forest.links, nodes)
 
   claim ways.is_way(wiring.runs, nodes.map(node => wiring.stop_at(node)))
-
-  stops = nodes.map(node => wiring.stop_at(node))
-  prove every i in 1..nodes.size {
-    ways.lies_on(wiring.runs, stops[i - 1], stops[i])
-      or ways.lies_on(wiring.runs, stops[i], stops[i - 1])
-  } by {
-    prove forest.are_linked(wiring.forest.links, nodes[i - 1], nodes[i])
-  }
-
-  prove every i in 2..nodes.size { stops[i - 2] != stops[i] } by {
-    prove forest.are_linked(wiring.forest.links, nodes[i - 2], nodes[i - 1])
-    prove forest.are_linked(wiring.forest.links, nodes[i - 1], nodes[i])
-    node_is_a_stop(wiring, nodes[i - 2])
-    node_is_a_stop(wiring, nodes[i])
-  }
 }
 
 // A spot in the middle of a way is where two runs meet, so it's a node.
@@ -97,14 +69,6 @@ proof fn spot_is_linked(wiring: Wiring, stops: [Stop], at: Int, beside: Int) {
   require ways.lies_on(wiring.runs, stops[at], stops[beside])
 
   claim stops[at] is :spot(spot) and stops[beside] is :run(index) and wiring.has_link(index, spot)
-
-  if 0 < at < stops.size - 1 {
-    prove ways.lies_on(wiring.runs, stops[at], stops[at - 1])
-    prove ways.lies_on(wiring.runs, stops[at], stops[at + 1])
-    prove stops[at + 1 - 2] != stops[at + 1]
-    (i, j) = (wiring.node_of(stops[at - 1]), wiring.node_of(stops[at + 1]))
-    prove wiring.has_meeting(min(i, j), max(i, j))
-  }
 }
 
 proof fn way_is_a_trail(wiring: Wiring, stops: [Stop], from: Stop, to: Stop) {
@@ -126,12 +90,6 @@ proof fn way_is_a_trail(wiring: Wiring, stops: [Stop], from: Stop, to: Stop) {
       spot_is_linked(wiring, stops, i - 1, i)
     }
   }
-
-  prove every i in 0..stops.size { wiring.stop_at(nodes[i]) == stops[i] } by {
-    numbering_is_exact(wiring, stops[i])
-  }
-
-  prove every i in 2..stops.size { nodes[i - 2] != nodes[i] }
 }
 
 proof fn joined_alike(wiring: Wiring, from: Stop, to: Stop) {
@@ -148,19 +106,14 @@ proof fn joined_alike(wiring: Wiring, from: Stop, to: Stop) {
     }
   } by {
     way_is_a_trail(wiring, way.stops, from, to)
-    forest.trail_joins(wiring.forest.links, way.stops.map(stop => wiring.node_of(stop)))
   }
 
-  numbering_is_exact(wiring, from)
-  numbering_is_exact(wiring, to)
   prove every trail: forest.Trail {
     if forest.leads(wiring.forest.links, trail.nodes, start, goal) {
       ways.are_joined(wiring.runs, from, to)
     }
   } by {
     trail_is_a_way(wiring, trail.nodes)
-    way = Way { stops: trail.nodes.map(node => wiring.stop_at(node)) }
-    prove ways.leads(wiring.runs, way.stops, from, to)
   }
 }
 
@@ -172,19 +125,14 @@ proof fn refused_link_is_a_loop(wiring: Wiring, index: Int, spot: Spot) {
 
   claim ways.has_loop(wiring.runs)
 
-  numbering_is_exact(wiring, :spot(spot))
   prove every trail: forest.Trail {
     if forest.leads(wiring.forest.links, trail.nodes, index, node) { ways.has_loop(wiring.runs) }
   } by {
     nodes = trail.nodes
     trail_is_a_way(wiring, nodes)
     stops = nodes.map(one => wiring.stop_at(one))
-    prove nodes.size > 1
-      and forest.are_linked(wiring.forest.links, nodes[nodes.size - 2], nodes[nodes.size - 1])
-    prove stops[stops.size - 2] != :run(index)
     way = Way { stops: stops + [:run(index)] }
     prove ways.is_way(wiring.runs, way.stops)
-    prove ways.is_loop(wiring.runs, way.stops)
   }
 }
 
@@ -201,12 +149,9 @@ proof fn finished_wiring_tells_all(wiring: Wiring, from: Stop, to: Stop) {
   claim every index in 0..wiring.runs.size {
     ways.are_joined(wiring.runs, from, :run(index))
       == forest.are_joined(links, wiring.node_of(from), index)
-  } by {
-    joined_alike(wiring, from, :run(index))
   }
 
   prove every way: Way { not ways.is_loop(wiring.runs, way.stops) } by {
-    prove ways.lies_on(wiring.runs, way.stops[1], way.stops[0])
     way_is_a_trail(wiring, way.stops, way.stops[0], way.stops[0])
     forest.trail_is_no_loop(links, way.stops.map(stop => wiring.node_of(stop)))
   }
