@@ -19,9 +19,10 @@
 - A passage's delay is for the layers where the signal enters and leaves a via, in either direction. Stacked vias are one passage, and a passage is never worked out from shorter ones.
 - If a route uses a passage that has no delay, there's no report. A passage that only a dead end uses needs none.
 - A sender or receiver may be anywhere along a trace or via. The copper beyond it is a dead end.
+- If a file has several mistakes, only one is named, and which one may depend on the order that things are listed in.
 - One fault is reported for each connection: a loop first, then a gap, then loose copper.
 - A trace with no length is ignored. A via from a layer to itself is refused, and so is a sender at the same place as its receiver.
 - A board with no groups is refused, as are an empty group, an unknown field, a repeated group or signal name, and two layers at one depth. So a signal is in just one group. A group of one signal is matched if its connection is sound.
 - The delays may name layers that the board doesn't have. A layer's delay is above 0 and at most 1,000 ps/mm, a passage or tolerance is at most 1,000,000 ps, and a route of over 9 ms is refused.
-- Each straight stretch is measured to the nanometer, rounded down, and delays are compared with no more rounding. "early ps" is rounded up when it's printed. "path mm" includes the height traveled in vias.
+- Each straight stretch is measured to the nanometer, rounded down, and delays are compared with no more rounding. A turn that falls between nanometers has its coordinates rounded down first. "early ps" is rounded up when it's printed, and the other columns to the nearest, with a half going up. "path mm" includes the height traveled in vias.
 - A length is advised for each layer that the route visits, and any one of them will do. If the tolerance is so fine that no whole number of micrometers fits, the advice reads "1.667 mm (just under)": the length needed is between 1.666 and 1.667 mm, and is neither.

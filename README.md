@@ -58,15 +58,25 @@ The delays are in picoseconds, with up to 3 decimal places. Each of the board's 
 ```
 
 ## What's proved
-These hold for every call that returns. It isn't proved that the program never panics.
-- Reordering or reversing a signal's segments gives the same route, or the same fault at the same place.
-- A connection that's found to be broken or looped keeps that verdict and doesn't pass, and its group isn't matched.
-- Given a group's delays and tolerance, no signal arrives more than the tolerance after one that passes. A signal is only called early if another arrives more than the tolerance after it.
-- Given how early a signal is and a layer's delay, the advised range has exactly the lengths, in whole micrometers, that bring it into tolerance without making it later than the latest.
+The proofs start from the board and delays as they were read, and end at the verdicts and the exit code. They hold for every call that returns, and it isn't proved that the program never panics. Copper means center lines, at any angle and with exact crossings. src/ways.stet defines a way and a loop.
+
+- **Gaps and loops.** A connection is called looped just if its copper has a loop. Otherwise it's called broken just if the receiver, or some of the copper, isn't joined to the sender. Neither kind passes, and its group isn't matched.
+- **Dead ends.** Any other connection's route is the only way from its sender to its receiver. Adding copper to it leaves the route, and so the delay, exactly as it was, unless that makes a loop or loose copper.
+- **Delays.** A signal's delay is the sum of your figures for the stretches and passages on its route. A board that has been read is only refused by the timing check if a route lacks a figure, or is too long to add up.
+- **Matching.** A sound signal passes just if it arrives within its own group's tolerance of the latest there. So two that pass are never further apart than that.
+- **Order and direction.** Reordering or reversing a signal's segments gives the same route, or the same fault at the same place. Two boards that differ only in that way, and that both get a report, get the same verdicts, table, pass lists and exit code, provided that the old checker gives them the same totals.
+- **The exit code.** It's 0 after a report just if every group is matched, and 1 just if one isn't. The old checker's answer never changes a verdict.
+- **Advice.** Given how early a signal is and a layer's delay, the advised range has exactly the lengths, in whole micrometers, that bring it into tolerance without making it later than the latest.
+
+## What's checked on every run
+- A library's search finds the path, and the program checks that it is one, or panics. The proofs about routes rest on that check. That the search always succeeds is only tested.
+- Each segment stays on one layer or goes straight down. The board's file has no way to give another kind.
+- The Python checker answered for the board's signals. It runs in a sandbox.
 
 ## What's only tested
-- Finding the route, gaps and loops, and so that a dead end never adds to the delay. These are compared with a separate model on thousands of generated drawings at multiples of 45°. Other angles have examples and generated dead ends.
-- Reading the files, adding up a route's delay, the report and the exit code.
-- The Python checker, and that its answer never decides what passes. It runs in a sandbox, and every run checks that it answered for the board's signals.
+- Reading the two files, and that the reader and the Python checker ignore order and direction. Generated boards are shuffled and run through the whole command, with the real Python.
+- The report's words, rounding, path lengths and pass lists, and that the advice is worked out from the right lead and layer. The whole report is compared with a plain model on generated boards.
+- The place that's given for a fault. Two separate models check it, and the routes too, on thousands of generated drawings. One walks a grid at multiples of 45°, and the other takes any angle, out to the largest coordinates.
+- The Python checker's totals and verdicts, and exit codes 2 and 3.
 
-A board of 2,000 signals and 250,000 segments takes about a second. At worst, the time for one signal grows with the square of its segments, and 30,000 take half a second.
+A board of 2,000 signals and 250,000 segments takes a second or two. At worst, the time for one signal grows with the square of its segments, and 30,000 take half a second.
