@@ -75,6 +75,9 @@ fn main() -> u8 {
     (result == 0) == (run returned true) and (result == 1) == (run returned false)
   }
 
+  // There's no other way to exit with 0, but to ask for help.
+  claim result != 0 or run returned true or cli.read<Options> failed _
+
   options = cli.read<Options>("trace-delay") catch e { return cli.report(e) }
   all_matched = run(options) catch failure {
     return match failure {

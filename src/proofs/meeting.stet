@@ -8,7 +8,8 @@ proof fn lowest_terms_are_unique(a: Int, b: Int, c: Int, d: Int) {
 
   claim a == c and b == d
 
-  if a == 0 or b == 0 or c == 0 or d == 0 {} else if a >= b {
+  if a == 0 or b == 0 or c == 0 or d == 0 { return }
+  if a >= b {
     lowest_terms_are_unique(a - b, b, c - d, d)
   } else {
     lowest_terms_are_unique(b - a, a, d - c, c)
