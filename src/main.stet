@@ -70,6 +70,8 @@ fn report_error(exit_code: u8, message: Str) -> u8 {
 }
 
 fn main() -> u8 {
+  claim cli.read<Options> called
+
   // Once the command line is accepted, 0 means that every group is matched, and 1 that one isn't.
   claim if cli.read<Options> returned _ {
     (result == 0) == (run returned true) and (result == 1) == (run returned false)
