@@ -59,6 +59,19 @@ test "a gap is reported where the sender's copper comes nearest" {
     == :faulty(:gap(at(4, 0)))
 }
 
+test "a gap isn't reported at the sender or a corner, where the copper carries on" {
+  detour = path([at(0, 0), at(0, 10), at(5, 10)]) + path([at(6, 10), at(10, 10), at(10, 0)])
+  expect across(detour) == :faulty(:gap(at(5, 10)))
+
+  meander = path([at(0, 0), at(5, 0), at(5, 4)]) + path([at(5, 5), at(7, 5), at(7, 0), at(10, 0)])
+  expect across(meander) == :faulty(:gap(at(5, 4)))
+}
+
+test "a gap isn't reported at a dead end that happens to be nearer the receiver" {
+  broken = path([at(0, 0), at(0, 10), at(5, 10)]) + path([at(6, 10), at(10, 10), at(10, 0)])
+  expect across(broken + path([at(0, 3), at(6, 3)])) == :faulty(:gap(at(5, 10)))
+}
+
 test "loose copper is reported" {
   expect across(straight + path([at(3, 1), at(5, 1)])) == :faulty(:loose(at(3, 1)))
 }
