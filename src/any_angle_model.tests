@@ -4,7 +4,7 @@
 import random { Rng }
 import ./geometry { Point, Segment }
 import ./route { Route, trace_route }
-import ./route_model { flood, touches, without_dead_ends }
+import ./route_model { flood, places_it_stops, touches, without_dead_ends }
 import ./sample_boards { Drawing }
 
 // The place at (x / over, y / over), in its lowest terms.
@@ -120,10 +120,16 @@ fn compare(drawing: Drawing, zoom: Zoom) -> Text {
       and loops.any(piece => zoom.point(piece.0) == place or zoom.point(piece.1) == place)
     "looped"
   } else if not reached.has(receiver) {
-    tips = ends.filter(end => reached.has(end) and ends.count(other => other == end) == 1)
-    expect connection is :faulty(:gap(place))
-      and reached.any(mark => zoom.point(mark) == place)
-      and tips.all(tip => place.distance_to(goal) <= zoom.point(tip).distance_to(goal))
+    tips = places_it_stops(pieces, sender).map(tip => zoom.point(tip))
+    cut_off = ends.filter(end => not reached.has(end)) + [receiver]
+    far_tips = cut_off.filter(end => end == receiver or ends.count(other => other == end) == 1)
+
+    // No other tip is nearer to the receiver, or to a tip of the copper that's cut off.
+    expect connection is :faulty(:gap(place)) and tips.has(place) and cut_off.any(end => {
+      width = place.distance_to(zoom.point(end))
+      tips.all(tip => far_tips.all(far => width <= tip.distance_to(zoom.point(far))))
+    })
+
     "gap"
   } else if ends.any(end => not reached.has(end)) {
     expect connection is :faulty(:loose(place))

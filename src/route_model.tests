@@ -47,6 +47,15 @@ pub fn flood<P: Plain + Key>(steps: [(P, P)], start: P) -> Set<P> {
   reached
 }
 
+// The tips of the sender's copper. It only stops at the sender if there's none.
+pub fn places_it_stops<P: Plain + Key>(steps: [(P, P)], sender: P) -> List<P> {
+  tips = flood(steps, sender).keys().filter(end => {
+    end != sender and steps.count(step => touches(step, end)) == 1
+  })
+
+  if tips.is_empty() { [sender] } else { tips }
+}
+
 fn corners_along(take steps: List<Step>, sender: Point) -> List<Point> {
   var corners = List<Point>(), here = sender, last_heading = (0, 0, 0)
   while steps.find_where(step => touches(step, here)) is some(index) {
@@ -72,7 +81,7 @@ fn compare(drawing: Drawing) -> Text {
     expect connection is :faulty(:looped(place)) and loops.any(step => touches(step, place))
     "looped"
   } else if not reached.has(receiver) {
-    expect connection is :faulty(:gap(place)) and reached.has(place)
+    expect connection is :faulty(:gap(place)) and places_it_stops(steps, sender).has(place)
     "gap"
   } else if steps.any(step => not reached.has(step.0)) {
     expect connection is :faulty(:loose(place)) and not reached.has(place)
@@ -133,4 +142,33 @@ test "the drawings have plenty of each kind of connection" {
   var rng = random.new(1), kinds = Map<Text, Int>()
   for _ in 0..2000 { kinds.increment(compare(draw(edit rng))) }
   for kind in ["routed", "gap", "loose", "looped"] { expect (kinds.get(kind) else 0) >= 50 }
+}
+
+// Enlarges the grid a hundred times, and goes that many hundredths of the way from `from` to `to`.
+fn partway(from: Point, to: Point, hundredths: Int) -> Point {
+  Point {
+    x: from.x * 100 + (to.x - from.x) * hundredths,
+    y: from.y * 100 + (to.y - from.y) * hundredths,
+    depth: from.depth * 100 + (to.depth - from.depth) * hundredths,
+  }
+}
+
+fn enlarged(point: Point) -> Point { partway(point, point, 0) }
+
+test "a nick anywhere in a sound route is reported at the nick" (seed: u64) {
+  var rng = random.new(seed), drawing = draw(edit rng)
+  while compare(drawing) != "routed" { drawing = draw(edit rng) }
+
+  Drawing { sender, receiver, segments } = drawing
+  steps = steps_of(segments)
+  for nicked in without_dead_ends(steps, [sender, receiver]) {
+    others = steps.filter(step => step != nicked)
+    (near, far) = if flood(others, sender).has(nicked.0) { nicked } else { (nicked.1, nicked.0) }
+    nick = partway(near, far, 50)
+
+    var copper = others.map(step => Segment { from: enlarged(step.0), to: enlarged(step.1) })
+    copper.push(Segment { from: enlarged(near), to: nick })
+    copper.push(Segment { from: partway(near, far, 51), to: enlarged(far) })
+    expect trace_route(enlarged(sender), enlarged(receiver), copper) == :faulty(:gap(nick))
+  }
 }
