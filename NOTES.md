@@ -21,6 +21,7 @@
 - A sender or receiver may be anywhere along a trace or via. The copper beyond it is a dead end.
 - If a file has several mistakes, only one is named, and which one may depend on the order that things are listed in.
 - One fault is reported for each connection: a loop first, then a gap, then loose copper.
+- A gap is reported at the tip of the sender's copper that's nearest to the receiver, or to an end of the copper that's cut off. So if a long piece is missing, the tip of a dead end may be named. A sender that touches no copper is named itself.
 - A trace with no length is ignored. A via from a layer to itself is refused, and so is a sender at the same place as its receiver.
 - A board with no groups is refused, as are an empty group, an unknown field, a repeated group or signal name, and two layers at one depth. So a signal is in just one group. A group of one signal is matched if its connection is sound.
 - The delays may name layers that the board doesn't have. A layer's delay is above 0 and at most 1,000 ps/mm, a passage or tolerance is at most 1,000,000 ps, and a route of over 9 ms is refused.

@@ -7,7 +7,7 @@ import ./ways { Stop, Way, are_joined, has_loop, is_all_joined, pad }
 
 // Each fault has a place for the designer to look.
 pub type Fault =
-  | gap(Point)     // The receiver isn't reached. Of the sender's copper, this end is nearest to it.
+  | gap(Point)     // The receiver isn't reached. The sender's copper stops here.
   | loose(Point)   // The receiver is reached, but the copper that starts here isn't.
   | looped(Point)  // This is on a loop.
 
@@ -103,7 +103,7 @@ fn route_along(runs: [Run], sender: Point, receiver: Point) -> Route {
   node_count = runs.size + wiring.spots.size
   is_reached = wiring.forest.joined_to(start, node_count)
   if not is_reached[goal] {
-    fail Fault.gap(nearest_end(runs, is_reached, receiver) else sender)
+    fail Fault.gap(wiring.tip_at_gap(runs, is_reached, receiver) else sender)
   }
 
   for index, run in runs {
@@ -116,15 +116,6 @@ fn route_along(runs: [Run], sender: Point, receiver: Point) -> Route {
   nodes = wiring.forest.trail(start, goal, node_count)
   proof trail_is_the_only_way(wiring, nodes, pad(sender), pad(receiver))
   Route { corners: wiring.corners_on(nodes) }
-}
-
-fn nearest_end(runs: [Run], is_reached: [Bool], receiver: Point) -> Point? {
-  var ends = List<Point>()
-  for index, run in runs {
-    if is_reached[index] { ends.extend([run.from, run.to]) }
-  }
-
-  ends.min_by(end => end.distance_to(receiver))
 }
 
 // A graph with no cycles, which links each run to the spots where it meets a pad or another run.
@@ -246,6 +237,27 @@ fn Wiring.link(edit self, run: Size, spot: Spot) {
     proof refused_link_is_a_loop(before, run, spot)
     fail Fault.looped(spot.point)
   }
+}
+
+// The tip of the sender's copper that's nearest to the receiver or to an end of the copper that's
+// cut off. It's none if the sender has no copper.
+fn Wiring.tip_at_gap(self, runs: [Run], is_reached: [Bool], receiver: Point) -> Point? {
+  var tips = List<Point>(), cut_off = Set<Point>()
+  for index, run in runs {
+    for end in [run.from, run.to] {
+      if not is_reached[index] {
+        cut_off.add(end)
+      } else if not @spots.has(Spot.at(end)) {
+        tips.push(end)  // Neither a pad nor another run meets it.
+      }
+    }
+  }
+
+  tips.min_by(tip => {
+    var width = tip.distance_to(receiver)
+    for end in cut_off { width = min(width, tip.distance_to(end)) }
+    width
+  })
 }
 
 fn Wiring.corners_on(self, nodes: [Int]) -> List<Point> {

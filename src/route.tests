@@ -51,7 +51,7 @@ test "copper that's listed twice isn't a loop" {
   expect across(straight + straight + path([at(8, 0), at(2, 0)])) == across(straight)
 }
 
-test "a gap is reported where the sender's copper comes nearest" {
+test "a gap is reported where the sender's copper stops" {
   expect across([]) == :faulty(:gap(at(0, 0)))
   expect across(path([at(1, 0), at(10, 0)])) == :faulty(:gap(at(0, 0)))
   expect across(path([at(0, 0), at(4, 0)]) + path([at(5, 0), at(10, 0)])) == :faulty(:gap(at(4, 0)))

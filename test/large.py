@@ -72,9 +72,15 @@ for each in (each for group in groups for each in group):
             trace["from"], trace["to"] = trace["to"], trace["from"]
 assert run("the same, shuffled", groups) == (code, report)
 
-# Turns that are stacked over one another are the slowest shape to search.
-code, report = run("30,000 segments in one signal", [[serpentine("long", 10_000, 980, True)]])
+# Turns that are stacked over one another are slow to search.
+long = serpentine("long", 10_000, 980, True)
+code, report = run("30,000 segments in one signal", [[long]])
 assert code == 0 and delay_column(10_000, 980) in report
+
+# The turn at the middle starts a nanometer short, and there are 5,000 dead ends on each side of it.
+long["traces"][10_000]["from"][0] += 0.000001
+code, report = run("the same, broken", [[long]])
+assert code == 1 and "stops at (0, 100) on top" in report
 
 lines = range(0, 100_000, 10)
 mesh = [((0, n), (100_000, n)) for n in lines] + [((n, 0), (n, 100_000)) for n in lines]
