@@ -1,8 +1,10 @@
 // These tests run the real main on a simulated machine, with the made-up boards.
 import random { Rng }
+import sim
 import server/scenarios { CommandResult, run_command, write_file }
 import ./any_angle_model
 import ./geometry { Millimeters, Point, Segment }
+import ./old_checker { CopperTotal, OldChecker }
 import ./sample_boards { Drawing, Plane, SampleGroup, board_file, straight }
 import ./route
 
@@ -91,10 +93,26 @@ test "a byte-order mark is skipped by both checks" with scenarios {
 }
 
 test "if the old checker fails, there's no report" with scenarios {
-  old_checker.OldChecker.check.answer_next([])
+  OldChecker.check.answer_next([])
   expect check(matched) == CommandResult {
     exit_code: 3,
     stderr: "trace-delay: the old checker failed: its signals aren't the board's\n",
+  }
+}
+
+// When Python's process dies, the call to it panics.
+type DyingChecker {}
+
+DyingChecker is OldChecker {
+  fn check(self, _board_json: [u8]) -> List<CopperTotal> { panic("the library's process ended") }
+}
+
+test "if the old checker's process dies, there's no report"
+    with scenarios, OldChecker = DyingChecker {} {
+  sim.allow_panics(1)
+  expect check(matched) == CommandResult {
+    exit_code: 3,
+    stderr: "trace-delay: the old checker failed: it stopped without an answer\n",
   }
 }
 
