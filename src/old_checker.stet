@@ -1,6 +1,7 @@
 // Asks the layout team's older Python checker what it makes of a board. old_checker.py answers the
 // port by calling legacy/copper_check.py.
 import glue
+import tasks
 import ./board { Board }
 
 pub data CopperTotal { name: Text, copper_nm: Size, passes: Bool }
@@ -14,7 +15,13 @@ pub data CheckerFailed { message: Text }
 
 // Returns a total for each of the board's signals, by name.
 pub fn copper_totals(layout: Board, board_json: [u8]) -> Map<Text, CopperTotal> {
-  totals = OldChecker.check(board_json) catch e { fail CheckerFailed { message: e.message } }
+  // The call panics if Python's process dies, so it has a task of its own.
+  totals = tasks.isolated(() => OldChecker.check(board_json)) catch e {
+    match e {
+      glue.LibraryError(error) => fail CheckerFailed { message: error.message }
+      tasks.StopReport(_) => fail CheckerFailed { message: "it stopped without an answer" }
+    }
+  }
 
   names = layout.groups.flat_map(group => group.signals.map(signal => signal.name))
   if totals.map(total => total.name) != names {

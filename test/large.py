@@ -4,6 +4,7 @@
 import json
 import os
 import random
+import re
 import subprocess
 import time
 from pathlib import Path
@@ -11,6 +12,11 @@ from pathlib import Path
 DELAYS = Path(__file__).resolve().parent.parent / "boards" / "delays.json"
 TOP_PS_PER_MM = 5.9
 rng = random.Random(1)
+
+# A development build notes any task that runs for 100 ms on end, as the old checker's does here.
+SLOW_TASK_NOTE = re.compile(
+    r"A task has held its core .*\n((  |in a task whose parent ).*\n)*|It kept that core for .*\n"
+)
 
 
 def signal(name, sender, receiver, pieces):
@@ -50,7 +56,7 @@ def run(title, groups):
     start = time.monotonic()
     done = subprocess.run([os.environ["PROGRAM"], "board.json", DELAYS], capture_output=True, text=True)
     print(f"{title}: {time.monotonic() - start:.1f} s")
-    assert done.stderr == "", done.stderr
+    assert SLOW_TASK_NOTE.sub("", done.stderr) == "", done.stderr
     return done.returncode, done.stdout
 
 
