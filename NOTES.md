@@ -4,7 +4,10 @@
 - **Is copper that's listed twice a loop?** Here it isn't. Traces or vias that overlap along one line are the same copper, and count once.
 - **Is a connection broken if the receiver is reached, but some of its copper is joined to nothing?** Here it is, since that's usually a branch that has come off. A loop on a dead-end branch makes the connection looped, too.
 - **Do the other signals of a group pass when one is broken or looped?** They're compared among themselves and may pass, but the group is never called matched.
-- **How wide is a trace?** The spec gives no widths, so copper joins only where center lines meet exactly. A loop that's closed only by the edges of two traces isn't seen, and nor is a short between two signals.
+- **How wide is a trace?** The spec gives no widths, so copper joins only where center lines meet exactly. A loop that's closed only by the edges of two traces isn't seen, and nor is a short between two signals. So a meander whose turns are 0.001 mm apart is timed at its full length, and two signals that cross on one layer can both pass.
+- **Should copper that misses by under a nanometer count as joined?** Here it doesn't. Most places on a slanted trace can't be written in 6 decimals. A branch that goes up from the trace (0, 0) to (3, 1) is joined if it starts at (1, 0.333333), but from (1, 0.333334) it makes the connection broken. Splitting the trace at the branch avoids that.
+- **Should a tolerance of 0 allow for rounding?** Here it doesn't. Slanted stretches are each rounded down to a nanometer, so two routes of the same true length, with different turns, can fail by 0.001 ps.
+- **Should a missing passage delay stop the whole report?** Here it does, with exit code 2, so broken and looped connections aren't listed until it's supplied. That includes stacked vias whose separate steps all have delays.
 - **What did the older checker do?** None was supplied, so legacy/copper_check.py is written from the spec's description. It counts the full height of each via as copper.
 
 ## Rules that always hold

@@ -21,9 +21,9 @@ On that made-up board, a dead end hides that DQ1 is short. The report begins and
     pass only the timing check (1): CK_P
     fail both checks (0)
 
-A signal passes if it arrives no more than `tolerance_ps` before the latest in its group. The shorter length brings it into tolerance, and the longer one brings it level with the latest. boards/faults.json has broken and looped connections, and boards/matched.json passes.
+A signal passes if it arrives no more than `tolerance_ps` before the latest in its group, leaving out any that are broken or looped. The shorter length brings it into tolerance, and the longer one brings it level with the latest. boards/faults.json has broken and looped connections, and boards/matched.json passes.
 
-The exit code is 0 if every group is matched, 1 if one isn't, 2 for a mistake in the arguments or files, and 3 if the old checker failed or the report couldn't be written.
+The exit code is 0 if every group is matched, 1 if one isn't, 2 for a mistake in the arguments or files or a missing `.foreign` folder, and 3 if the old checker failed or the report couldn't be written.
 
 The old checker also runs alone: `python3 legacy/copper_check.py boards/memory.json`.
 
@@ -58,15 +58,17 @@ The delays are in picoseconds, with up to 3 decimal places. Each of the board's 
 ```
 
 ## What's proved
-The proofs start from the board and delays as they were read, and end at the verdicts and the exit code. They hold for every call that returns, and it isn't proved that the program never panics. Copper means center lines, at any angle and with exact crossings. src/ways.stet defines a way and a loop.
+The proofs start from the board and delays as they were read, and end at the verdicts and the exit code. They hold for every call that returns, and it isn't proved that the program never panics.
+
+Copper means one signal's center lines, at any angle and with exact crossings, and copper that's drawn twice counts once. So a short between two signals isn't seen, and nor are traces that touch only at their edges. src/ways.stet defines a way and a loop.
 
 - **Gaps and loops.** A connection is called looped just if its copper has a loop. Otherwise it's called broken just if the receiver, or some of the copper, isn't joined to the sender. Neither kind passes, and its group isn't matched.
 - **Dead ends.** Any other connection's route is the only way from its sender to its receiver. Adding copper to it leaves the route, and so the delay, exactly as it was, unless that makes a loop or loose copper.
-- **Delays.** A signal's delay is the sum of your figures for the stretches and passages on its route. A board that has been read is only refused by the timing check if a route lacks a figure, or is too long to add up.
-- **Matching.** A sound signal passes just if it arrives within its own group's tolerance of the latest there. So two that pass are never further apart than that.
+- **Delays.** A signal's delay is the sum of your figures for the stretches and passages on its route, with each stretch rounded down to a nanometer. A board that has been read is only refused by the timing check if a route lacks a figure, or is too long to add up.
+- **Matching.** A signal that isn't broken or looped passes just if it arrives within its own group's tolerance of the latest such signal there. So two that pass are never further apart than that.
 - **Order and direction.** Reordering or reversing a signal's segments gives the same route, or the same fault at the same place. Two boards that differ only in that way, and that both get a report, get the same verdicts, table, pass lists and exit code, provided that the old checker gives them the same totals.
 - **The exit code.** It's 0 after a report just if every group is matched, and 1 just if one isn't. The old checker's answer never changes a verdict.
-- **Advice.** Given how early a signal is and a layer's delay, the advised range has exactly the lengths, in whole micrometers, that bring it into tolerance without making it later than the latest.
+- **Advice.** Given how early a signal is and a layer's delay, the advised range has exactly the lengths, in whole micrometers, that bring it into tolerance without making it later than the latest. When there are none, the report says "just under", and that's only tested.
 
 ## What's checked on every run
 - A library's search finds the path, and the program checks that it is one, or panics. The proofs about routes rest on that check. That the search always succeeds is only tested.
@@ -76,7 +78,7 @@ The proofs start from the board and delays as they were read, and end at the ver
 ## What's only tested
 - Reading the two files, and that the reader and the Python checker ignore order and direction. Generated boards are shuffled and run through the whole command, with the real Python.
 - The report's words, rounding, path lengths and pass lists, and that the advice is worked out from the right lead and layer. The whole report is compared with a plain model on generated boards.
-- The place that's given for a fault. Two separate models check it, and the routes too, on thousands of generated drawings. One walks a grid at multiples of 45°, and the other takes any angle, out to the largest coordinates.
+- The place that's given for a fault. Two separate models check it, and the routes too, on thousands of generated drawings. One walks a grid at multiples of 45°, and the other takes any angle, out to the largest coordinates. A nick that's cut anywhere in a generated route has to be reported at the nick.
 - The Python checker's totals and verdicts, and exit codes 2 and 3.
 
-A board of 2,000 signals and 250,000 segments takes a second or two. At worst, the time for one signal grows with the square of its segments, and 30,000 take half a second.
+A board of 2,000 signals and 250,000 segments takes a second or two. The time for one signal can grow with the square of its segments. A meander of 30,000 takes up to two seconds, and 30,000 that all fan out from one point take over twenty.
