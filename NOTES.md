@@ -1,32 +1,39 @@
 # Notes
 
 ## Open questions about the spec
-- **Is copper that's listed twice a loop?** Here it isn't. Traces or vias that overlap along one line are the same copper, and count once.
-- **Is a connection broken if the receiver is reached, but some of its copper is joined to nothing?** Here it is, since that's usually a branch that has come off. A loop on a dead-end branch makes the connection looped, too.
-- **Do the other signals of a group pass when one is broken or looped?** They're compared among themselves and may pass, but the group is never called matched.
-- **How wide is a trace?** The spec gives no widths, so copper joins only where center lines meet exactly. A loop that's closed only by the edges of two traces isn't seen, and nor is a short between two signals. So a meander whose turns are 0.001 mm apart is timed at its full length, and two signals that cross on one layer can both pass.
-- **Should copper that misses by under a nanometer count as joined?** Here it doesn't. Most places on a slanted trace can't be written in 6 decimals. A branch that goes up from the trace (0, 0) to (3, 1) is joined if it starts at (1, 0.333333), but from (1, 0.333334) it makes the connection broken. Splitting the trace at the branch avoids that.
-- **Should a tolerance of 0 allow for rounding?** Here it doesn't. Slanted stretches are each rounded down to a nanometer, so two routes of the same true length, with different turns, can fail by 0.001 ps.
-- **Should a missing passage delay stop the whole report?** Here it does, with exit code 2, so broken and looped connections aren't listed until it's supplied. That includes stacked vias whose separate steps all have delays.
-- **What did the older checker do?** None was supplied, so legacy/copper_check.py is written from the spec's description. It counts the full height of each via as copper.
+None.
 
 ## Rules that always hold
-1. A dead-end branch never adds to the path delay.
+1. A dead-end branch never adds to the path delay at any receiver.
 2. Reordering or reversing the listed segments never changes the result.
-3. A broken or looped connection is reported, and can never pass as matched.
-4. Two signals that pass in one group never arrive further apart than its tolerance.
-5. Adding the advised length to an early signal brings it into tolerance, and doesn't make it the late one.
-6. The older checker's answer is only shown. It never decides what passes.
+3. A connection that's broken or looped anywhere is reported, and passes nowhere.
+4. Two signals that pass in one group never arrive further apart than its tolerance at a receiver that both have. In a group that uses `receiver`, every signal has the same one.
+5. A sound signal's delay at a receiver is exactly what it would be if that were its only receiver.
+6. In a group that uses `receiver`, adding the advised length to an early signal brings it into tolerance, and doesn't make it the late one.
+7. In a group that uses `receivers`, with all the advised lengths added together, no signal arrives anywhere later than the latest did there, and each sound one is within tolerance wherever the report doesn't say "would still be".
+8. The older checker's answer is only shown. It never decides what passes.
 
 ## Other rules that a user would notice
+- Copper that's listed twice isn't a loop. Traces or vias that overlap along one line are the same copper, and count once.
+- A connection is broken if some of its copper is joined to nothing, even if every receiver is reached. A loop on a dead-end branch makes it looped.
+- When a signal is broken or looped, the others in its group are compared among themselves and may pass, but the group is never called matched.
+- Traces have no width, so copper joins only where center lines meet exactly. Shorts and widths belong to the layout tool's own check. So two signals that cross on one layer can both pass, and a meander whose turns are 0.001 mm apart is timed at its full length.
+- Copper that misses by under a nanometer isn't joined. A branch that goes up from the trace (0, 0) to (3, 1) is joined if it starts at (1, 0.333333), but from (1, 0.333334) it makes the connection broken. Splitting the trace at the branch avoids that.
+- A tolerance of 0 doesn't allow for rounding, so two slanted routes of the same true length, with different turns, can fail by 0.001 ps.
+- legacy/copper_check.py is the older checker. It counts the full height of each via as copper.
 - A passage's delay is for the layers where the signal enters and leaves a via, in either direction. Stacked vias are one passage, and a passage is never worked out from shorter ones.
-- If a route uses a passage that has no delay, there's no report. A passage that only a dead end uses needs none.
-- A sender or receiver may be anywhere along a trace or via. The copper beyond it is a dead end.
+- If the route to any receiver of a sound signal uses a passage that has no delay, the exit code is 2 and there's no report, not even of faults. That includes stacked vias whose separate steps all have delays. A passage that only a dead end uses needs none.
+- A sender or receiver may be anywhere along a trace or via. The copper beyond it is a dead end, unless it leads to another receiver. A receiver that a route only passes doesn't divide that route's stretch or passage.
 - If a file has several mistakes, only one is named, and which one may depend on the order that things are listed in.
 - One fault is reported for each connection: a loop first, then a gap, then loose copper.
-- A gap is reported at the tip of the sender's copper that's nearest to the receiver, or to an end of the copper that's cut off. So if a long piece is missing, the tip of a dead end may be named. A sender that touches no copper is named itself.
-- A trace with no length is ignored. A via from a layer to itself is refused, and so is a sender at the same place as its receiver.
+- A gap is reported at the tip of the sender's copper that's nearest to a receiver that's cut off, or to an end of the copper that's cut off. That tip may be at a receiver that's reached, and if a long piece is missing, it may be a dead end's. A sender that touches no copper is named itself.
+- A trace with no length is ignored. A via from a layer to itself is refused, and so is a sender at the same place as one of its receivers.
 - A board with no groups is refused, as are an empty group, an unknown field, a repeated group or signal name, and two layers at one depth. So a signal is in just one group. A group of one signal is matched if its connection is sound.
+- A signal is refused if it gives both `receiver` and `receivers`, neither, an empty list, or two receivers with one name or place. A group is refused if it mixes the two forms, or if it has several signals and only one of them has some receiver's name.
+- Signals are compared at each receiver name, among the sound ones that have it. A signal passes only if it passes at all its receivers.
 - The delays may name layers that the board doesn't have. A layer's delay is above 0 and at most 1,000 ps/mm, a passage or tolerance is at most 1,000,000 ps, and a route of over 9 ms is refused.
 - Each straight stretch is measured to the nanometer, rounded down, and delays are compared with no more rounding. A turn that falls between nanometers has its coordinates rounded down first. "early ps" is rounded up when it's printed, and the other columns to the nearest, with a half going up. "path mm" includes the height traveled in vias.
-- A length is advised for each layer that the route visits, and any one of them will do. If the tolerance is so fine that no whole number of micrometers fits, the advice reads "1.667 mm (just under)": the length needed is between 1.666 and 1.667 mm, and is neither.
+- With `receiver`, a length is advised for each layer that the route visits, and any one of them will do. If the tolerance is so fine that no whole number of micrometers fits, the advice reads "1.667 mm (just under)": the length needed is between 1.666 and 1.667 mm, and is neither.
+- With `receivers`, a signal's routes divide into sections at each receiver and wherever two of them part. Sections with the most receivers are taken first, and on a tie the one whose first receiver is listed first.
+- A section's layer is the one where it has the most trace, or the shallowest on a tie. Its stretches are measured as a route's are, and dead ends don't count. A section with only vias gets no advice.
+- A section's length is the most whole micrometers that make none of its receivers later than the latest there, counting what's already advised. It's advised only if it's above zero, and either all its receivers are still early or it brings one into tolerance. Each receiver that's early after all that is named, with its lead rounded up.
