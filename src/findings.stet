@@ -9,16 +9,20 @@ import ./report
 pub data Row { name: Text, verdict: Verdict, copper: CopperTotal }
 
 // This holds no segments, so the report can't depend on how they were listed.
-pub data Section { name: Text, tolerance: GivenDelay, rows: List<Row> }
+pub data GroupFindings { name: Text, tolerance: GivenDelay, rows: List<Row> }
 
-pub fn Section.is_matched(self) -> Bool {
+pub fn GroupFindings.is_matched(self) -> Bool {
   claim result == every row in @rows { row.verdict is :on_time(_, _) }
 
   is_matched(@rows.map(row => row.verdict))
 }
 
-// Returns a section for each group.
-pub fn check_board(layout: Board, delays: Delays, copper: Map<Text, CopperTotal>) -> List<Section> {
+// Returns the findings for each group.
+pub fn check_board(
+  layout: Board,
+  delays: Delays,
+  copper: Map<Text, CopperTotal>,
+) -> List<GroupFindings> {
   claim if fails {
     any group in layout.groups { check_group(group, delays) fails _ }
   }
@@ -31,33 +35,37 @@ pub fn check_board(layout: Board, delays: Delays, copper: Map<Text, CopperTotal>
   claim if succeeds {
     result.size == layout.groups.size and every i, group in layout.groups {
       check_group(group, delays) returns _
-        and is_section_of(result[i], group, check_group(group, delays), copper)
+        and are_findings_for(result[i], group, check_group(group, delays), copper)
     }
   }
 
-  layout.groups.map(group => section_of(group, check_group(group, delays), copper))
+  layout.groups.map(group => findings_for(group, check_group(group, delays), copper))
 }
 
-pub spec fn is_section_of(
-  section: Section,
+pub spec fn are_findings_for(
+  found: GroupFindings,
   group: Group,
   verdicts: [Verdict],
   copper: Map<Text, CopperTotal>,
 ) -> Bool {
-  section.name == group.name
-    and section.tolerance == group.tolerance
-    and section.rows.size == group.signals.size == verdicts.size
-    and every i, row in section.rows {
+  found.name == group.name
+    and found.tolerance == group.tolerance
+    and found.rows.size == group.signals.size == verdicts.size
+    and every i, row in found.rows {
       row.name == group.signals[i].name
         and row.verdict == verdicts[i]
         and copper.get(row.name) == row.copper
     }
 }
 
-fn section_of(group: Group, verdicts: [Verdict], copper: Map<Text, CopperTotal>) -> Section {
+fn findings_for(
+  group: Group,
+  verdicts: [Verdict],
+  copper: Map<Text, CopperTotal>,
+) -> GroupFindings {
   require verdicts.size == group.signals.size
 
-  claim is_section_of(result, group, verdicts, copper)
+  claim are_findings_for(result, group, verdicts, copper)
 
   var rows = List<Row>()
   for i, signal in group.signals {
@@ -65,7 +73,7 @@ fn section_of(group: Group, verdicts: [Verdict], copper: Map<Text, CopperTotal>)
     rows.push(Row { name: signal.name, verdict: verdicts[i], copper: total })
   }
 
-  Section { name: group.name, tolerance: group.tolerance, rows }
+  GroupFindings { name: group.name, tolerance: group.tolerance, rows }
 }
 
 // Reordering or reversing any signal's segments changes no finding, and so neither the report, its
@@ -79,34 +87,34 @@ pub proof fn listing_is_ignored(
 ) {
   require layout.is_relisted_as(other)
 
-  claim if check_board(layout, delays, copper) returns sections
+  claim if check_board(layout, delays, copper) returns found
       and check_board(other, delays, copper) returns others {
-    sections == others
-      and report.text_of(sections, layout.layers, delays)
+    found == others
+      and report.text_of(found, layout.layers, delays)
         == report.text_of(others, other.layers, delays)
   }
 
-  if check_board(layout, delays, copper) returns sections
+  if check_board(layout, delays, copper) returns found
       and check_board(other, delays, copper) returns others {
-    prove every i in 0..sections.size { sections[i] == others[i] } by {
-      one_section(layout.groups[i], other.groups[i], sections[i], others[i], delays, copper)
+    prove every i in 0..found.size { found[i] == others[i] } by {
+      one_group(layout.groups[i], other.groups[i], found[i], others[i], delays, copper)
     }
   }
 }
 
-proof fn one_section(
+proof fn one_group(
   group: Group,
   other: Group,
-  a: Section,
-  b: Section,
+  a: GroupFindings,
+  b: GroupFindings,
   delays: Delays,
   copper: Map<Text, CopperTotal>,
 ) {
   require group.is_relisted_as(other)
   require check_group(group, delays) returns _
-    and is_section_of(a, group, check_group(group, delays), copper)
+    and are_findings_for(a, group, check_group(group, delays), copper)
   require check_group(other, delays) returns _
-    and is_section_of(b, other, check_group(other, delays), copper)
+    and are_findings_for(b, other, check_group(other, delays), copper)
 
   claim a == b
 

@@ -43,8 +43,8 @@ fn run(options: Options) -> Bool {
 
   // All that's printed is the report of those findings.
   claim if succeeds {
-    any check_board(layout, speeds, _) returned sections {
-      io.printed() == report.text_of(sections, layout.layers, speeds).bytes
+    any check_board(layout, speeds, _) returned found {
+      io.printed() == report.text_of(found, layout.layers, speeds).bytes
     }
   }
 
@@ -57,12 +57,12 @@ fn run(options: Options) -> Bool {
     fail Failure.no_report("the old checker failed: {e.message}")
   }
 
-  sections = check_board(layout, speeds, copper) catch e { fail mistake_in(options.delays, e) }
-  io.write_stdout(report.text_of(sections, layout.layers, speeds)) catch e {
+  found = check_board(layout, speeds, copper) catch e { fail mistake_in(options.delays, e) }
+  io.write_stdout(report.text_of(found, layout.layers, speeds)) catch e {
     fail Failure.no_report("the output is incomplete: {e}")
   }
 
-  sections.all(section => section.is_matched())
+  found.all(group => group.is_matched())
 }
 
 fn report_error(exit_code: u8, message: Str) -> u8 {

@@ -4,21 +4,21 @@ import unicode
 import ./advice { ExtraLength, extra_length }
 import ./board { Layer, name_at }
 import ./delays { Delay, Delays, exactly }
-import ./findings { Row, Section }
+import ./findings { Row, GroupFindings }
 import ./geometry { Depth, Millimeters, Point }
 import ./matching { Verdict }
 import ./route { Fault, Route }
 
-pub fn text_of(sections: [Section], layers: [Layer], delays: Delays) -> Text {
-  var parts = sections.map(section => section_text(section, layers, delays))
-  parts.push(pass_lists(sections.flat_map(section => section.rows)))
+pub fn text_of(groups: [GroupFindings], layers: [Layer], delays: Delays) -> Text {
+  var parts = groups.map(group => group_text(group, layers, delays))
+  parts.push(pass_lists(groups.flat_map(group => group.rows)))
   parts.join("\n")
 }
 
 // A heading, a table, and then what to do about each signal that fails.
-fn section_text(section: Section, layers: [Layer], delays: Delays) -> Text {
-  Section { name, tolerance, rows } = section
-  outcome = if section.is_matched() { "matched" } else { "NOT MATCHED" }
+fn group_text(group: GroupFindings, layers: [Layer], delays: Delays) -> Text {
+  GroupFindings { name, tolerance, rows } = group
+  outcome = if group.is_matched() { "matched" } else { "NOT MATCHED" }
   var lines: List<Text> = ["{name}: {outcome} within {tolerance} ps"]
   for line in table_of(rows).lines() { lines.push("  {line}") }
 
