@@ -3,7 +3,7 @@
 // pieces are then treated as route_model treats its steps.
 import random { Rng }
 import ./geometry { Point, Segment }
-import ./route { Route, trace_route }
+import ./route { Route, trace_routes }
 import ./route_model { flood, places_it_stops, touches, without_dead_ends }
 import ./sample_boards { Drawing }
 
@@ -43,7 +43,7 @@ fn crossing(trace: Segment, other: Segment) -> Mark? {
 }
 
 fn pieces_of(drawing: Drawing) -> List<Piece> {
-  var marks = Set.of([mark_at(drawing.sender), mark_at(drawing.receiver)])
+  var marks = Set.of([mark_at(drawing.sender)] + drawing.receivers.map(mark_at))
   for segment in drawing.segments {
     marks.extend([mark_at(segment.from), mark_at(segment.to)])
     marks.extend(drawing.segments.filter_map(other => crossing(segment, other)))
@@ -106,25 +106,27 @@ fn Zoom.segment(self, segment: Segment) -> Segment {
 
 // Checks one drawing, and returns what kind of connection it was.
 fn compare(drawing: Drawing, zoom: Zoom) -> Text {
-  (sender, receiver) = (mark_at(drawing.sender), mark_at(drawing.receiver))
+  (sender, receivers) = (mark_at(drawing.sender), drawing.receivers.map(mark_at))
   pieces = pieces_of(drawing)
   ends = pieces.flat_map(piece => [piece.0, piece.1])
   loops = without_dead_ends(pieces, [])
   reached = flood(pieces, sender)
+  missed = receivers.filter(receiver => not reached.has(receiver))
 
-  goal = zoom.point(receiver)
-  connection = trace_route(zoom.point(sender), goal, drawing.segments.map(one => zoom.segment(one)))
+  goals = receivers.map(receiver => zoom.point(receiver))
+  connection =
+    trace_routes(zoom.point(sender), goals, drawing.segments.map(one => zoom.segment(one)))
 
   if not loops.is_empty() {
     expect connection is :faulty(:looped(place))
       and loops.any(piece => zoom.point(piece.0) == place or zoom.point(piece.1) == place)
     "looped"
-  } else if not reached.has(receiver) {
+  } else if not missed.is_empty() {
     tips = places_it_stops(pieces, sender).map(tip => zoom.point(tip))
-    cut_off = ends.filter(end => not reached.has(end)) + [receiver]
-    far_tips = cut_off.filter(end => end == receiver or ends.count(other => other == end) == 1)
+    cut_off = ends.filter(end => not reached.has(end)) + missed
+    far_tips = cut_off.filter(end => missed.has(end) or ends.count(other => other == end) == 1)
 
-    // No other tip is nearer to the receiver, or to a tip of the copper that's cut off.
+    // No other tip is nearer to a receiver that's missed, or to a tip of the copper that's cut off.
     expect connection is :faulty(:gap(place)) and tips.has(place) and cut_off.any(end => {
       width = place.distance_to(zoom.point(end))
       tips.all(tip => far_tips.all(far => width <= tip.distance_to(zoom.point(far))))
@@ -136,12 +138,13 @@ fn compare(drawing: Drawing, zoom: Zoom) -> Text {
       and ends.any(end => not reached.has(end) and zoom.point(end) == place)
     "loose"
   } else {
-    path = without_dead_ends(pieces, [sender, receiver])
-    corners = corners_along(path, sender)
-    expect connection == :routed(Route { corners: corners.map(corner => zoom.point(corner)) })
+    paths = receivers.map(receiver => without_dead_ends(pieces, [sender, receiver]))
+    turns = paths.map(path => corners_along(path, sender))
+    expect connection is :routed(routes)
+      and routes == turns.map(corners => Route { corners: corners.map(one => zoom.point(one)) })
 
-    if corners.any(corner => corner.over > 1) { return "turns between nanometers" }
-    if path.size < pieces.size { "has dead ends" } else { "bare" }
+    if turns.any(corners => corners.any(one => one.over > 1)) { return "turns between nanometers" }
+    if pieces.all(piece => paths.any(path => path.has(piece))) { "bare" } else { "has dead ends" }
   }
 }
 
@@ -190,7 +193,14 @@ pub fn draw(edit rng: Rng) -> Drawing {
   sender = if rng.below(3) == 0 { in_line_with(segments[0], edit rng) } else { start }
   last = if rng.below(3) == 0 { in_line_with(segments[segments.size - 1], edit rng) } else { here }
   receiver = if last == sender { Point { ..last, depth: (last.depth + 1) % 4 } } else { last }
-  Drawing { sender, receiver, segments }
+  var receivers: List<Point> = [receiver]
+  for _ in 0..rng.below(4) {
+    segment = segments[rng.below(segments.size)]
+    point = if rng.below(2) == 0 { segment.to } else { in_line_with(segment, edit rng) }
+    if point != sender { receivers.push_unique(point) }
+  }
+
+  Drawing { sender, receivers, segments }
 }
 
 test "generated drawings at any angle agree with the model" (seed: u64) {

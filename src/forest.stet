@@ -79,14 +79,21 @@ pub fn Forest.joined_to(self, start: Size, node_count: Size) -> List<Bool> {
   roots.map(label => label == roots[start])
 }
 
-// The one trail between two nodes that are joined. The library's search has no claims, so
-// its answer is checked.
-pub fn Forest.trail(self, from: Size, to: Size, node_count: Size) -> List<Int> {
+// The one trail from `from` to each of the goals, which are all joined to it.
+pub fn Forest.trails(self, from: Size, goals: [Size], node_count: Size) -> List<List<Int>> {
+  claim result.size == goals.size
+  claim every i, goal in goals { leads(@links, result[i], from, goal) }
+
+  network = Network.undirected(node_count, @links.keys()) else panic("links only join nodes")
+  goals.map(goal => @trail(network, from, goal))
+}
+
+// The library's search has no claims, so its answer is checked.
+fn Forest.trail(self, network: Network, from: Size, to: Size) -> List<Int> {
   claim leads(@links, result, from, to)
 
   if from == to { return [from] }
 
-  network = Network.undirected(node_count, @links.keys()) else panic("links only join nodes")
   nodes = network.graph.shortest_path(from, node => node == to) else panic("the two are joined")
   if not (nodes.first() == from and nodes.last() == to and @has_trail(nodes)) {
     panic("a shortest path is a trail")

@@ -13,6 +13,5 @@ test "a link that closes a loop is refused, and one that's repeated isn't" {
 
 test "a trail leaves out the branches" {
   expect branching().joined_to(3, 5) == [true, true, true, true, false]
-  expect branching().trail(2, 0, 5) == [2, 1, 0]
-  expect branching().trail(2, 2, 5) == [2]
+  expect branching().trails(2, [0, 2], 5) == [[2, 1, 0], [2]]
 }

@@ -170,7 +170,7 @@ test "the old checker passes a total that's exactly its tolerance short" with sc
 fn on_board(drawing: Drawing) -> Drawing {
   Drawing {
     sender: enlarged(drawing.sender),
-    receiver: enlarged(drawing.receiver),
+    receivers: drawing.receivers.map(enlarged),
     segments: drawing.segments.map(one => Segment {
       from: enlarged(one.from),
       to: enlarged(one.to),
@@ -184,7 +184,7 @@ fn enlarged(point: Point) -> Point {
 
 fn generated_group(edit rng: Rng) -> SampleGroup {
   drawings = List.filled_by(6, _ => on_board(any_angle_model.draw(edit rng)))
-  signals = drawings.filter(drawing => drawing.sender != drawing.receiver) + [straight(5)]
+  signals = drawings.filter(drawing => drawing.sender != drawing.receivers[0]) + [straight(5)]
   SampleGroup { tolerance_ps: board.Picoseconds.units(rng.below(60_000)), signals }
 }
 
@@ -223,7 +223,7 @@ fn Hop.drawing(self) -> Drawing {
   receiver = Point { ..via, y: @below * 1000, depth: @plane.depth }
   tip = Point { ..sender, y: @dead_end * 1000 }
   path = route.Route { corners: [tip, sender, via, Point { ..via, depth: @plane.depth }, receiver] }
-  Drawing { sender, receiver, segments: path.legs() }
+  Drawing { sender, receivers: [receiver], segments: path.legs() }
 }
 
 fn Hop.path(self) -> Int { @on_top + @plane.depth / 1000 + @below }

@@ -2,7 +2,7 @@
 import ./board { Group, Invalid, Signal }
 import ./delays { Delay, Delays, exactly }
 import ./geometry
-import ./route { Fault, Route, trace_route }
+import ./route { Fault, Route, trace_routes }
 
 pub data Timing { route: Route, delay: Delay }
 pub type Arrival = timed(Timing) | faulty(Fault)
@@ -37,7 +37,7 @@ pub fn check_group(group: Group, delays: Delays) -> List<Verdict> {
   // A broken or looped connection is reported as that, and its group isn't matched.
   claim if succeeds {
     result.size == group.signals.size and every i, signal in group.signals {
-      if trace_route(signal.sender, signal.receiver, signal.segments) is :faulty(fault) {
+      if trace_routes(signal.sender, [signal.receiver], signal.segments) is :faulty(fault) {
         result[i] == :faulty(fault) and not result[i].passes() and not is_matched(result)
       }
     }
@@ -46,7 +46,7 @@ pub fn check_group(group: Group, delays: Delays) -> List<Verdict> {
   // Every other signal is given its own route, and the sum of the user's delays along that route.
   claim if succeeds {
     every i, signal in group.signals {
-      trace_route(signal.sender, signal.receiver, signal.segments) returns _
+      trace_routes(signal.sender, [signal.receiver], signal.segments) returns _
         and is_arrival_of(result[i].arrival(), signal, delays)
     }
   }
@@ -76,7 +76,7 @@ pub fn check_group(group: Group, delays: Delays) -> List<Verdict> {
   var arrivals = List<Arrival>()
   for done, signal in group.signals {
     invariant every one in group.signals[..done] {
-      trace_route(one.sender, one.receiver, one.segments) returns _
+      trace_routes(one.sender, [one.receiver], one.segments) returns _
     }
 
     invariant every i in 0..done { is_arrival_of(arrivals[i], group.signals[i], delays) }
@@ -112,7 +112,7 @@ pub proof fn listing_is_ignored(group: Group, other: Group, delays: Delays) {
 
 proof fn one_arrival(signal: Signal, other: Signal, a: Arrival, b: Arrival, delays: Delays) {
   require signal.is_relisted_as(other),
-    trace_route(signal.sender, signal.receiver, signal.segments) returns _
+    trace_routes(signal.sender, [signal.receiver], signal.segments) returns _
   require is_arrival_of(a, signal, delays), is_arrival_of(b, other, delays)
 
   claim a == b
@@ -136,29 +136,32 @@ spec fn is_latest(units: Int, arrivals: [Arrival]) -> Bool {
 }
 
 pub spec fn can_be_timed(signal: Signal, delays: Delays) -> Bool {
-  match trace_route(signal.sender, signal.receiver, signal.segments) {
+  match trace_routes(signal.sender, [signal.receiver], signal.segments) {
     :faulty(_) => true
-    :routed(route) => delays.cover(route.corners) and delays.total(route.corners) <= Int.max_value()
+    :routed(routes) => every route in routes {
+      delays.cover(route.corners) and delays.total(route.corners) <= Int.max_value()
+    }
   }
 }
 
 spec fn is_arrival_of(arrival: Arrival, signal: Signal, delays: Delays) -> Bool {
-  match trace_route(signal.sender, signal.receiver, signal.segments) {
+  match trace_routes(signal.sender, [signal.receiver], signal.segments) {
     :faulty(fault) => arrival == :faulty(fault)
-    :routed(route) => arrival is :timed(timing)
-      and timing.route == route
-      and timing.delay.units == delays.total(route.corners)
+    :routed(routes) => arrival is :timed(timing)
+      and routes == [timing.route]
+      and timing.delay.units == delays.total(timing.route.corners)
   }
 }
 
 fn arrival_of(signal: Signal, delays: Delays) -> Arrival {
   claim succeeds == can_be_timed(signal, delays)
-  claim trace_route(signal.sender, signal.receiver, signal.segments) returns _
+  claim trace_routes(signal.sender, [signal.receiver], signal.segments) returns _
   claim if succeeds { is_arrival_of(result, signal, delays) }
 
-  match trace_route(signal.sender, signal.receiver, signal.segments) {
+  match trace_routes(signal.sender, [signal.receiver], signal.segments) {
     :faulty(fault) => :faulty(fault)
-    :routed(route) => {
+    :routed(routes) => {
+      route = routes[0]
       delay = delays.along(route) catch e {
         fail Invalid { message: "signal {signal.name}: {e.message}" }
       }

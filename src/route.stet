@@ -1,4 +1,4 @@
-// Traces a connection from its sender to its receiver.
+// Traces a connection from its sender to each of its receivers.
 part proofs/wiring, proofs/dead_ends
 
 import ./forest { Forest }
@@ -7,8 +7,8 @@ import ./ways { Stop, Way, are_joined, has_loop, is_all_joined, pad }
 
 // Each fault has a place for the designer to look.
 pub type Fault =
-  | gap(Point)     // The receiver isn't reached. The sender's copper stops here.
-  | loose(Point)   // The receiver is reached, but the copper that starts here isn't.
+  | gap(Point)     // A receiver isn't reached. The sender's copper stops here.
+  | loose(Point)   // The receivers are reached, but the copper that starts here isn't.
   | looped(Point)  // This is on a loop.
 
 // The sender, each place where the signal turns or changes layer, and the receiver. A branch that
@@ -21,89 +21,124 @@ pub fn Route.legs(self) -> List<Segment> {
 
 pub fn Route.length_nm(self) -> Int { @legs().sum(leg => leg.from.distance_to(leg.to)) }
 
-pub type Connection = routed(Route) | faulty(Fault)
+// A sound connection has a route to each receiver, in the order that they were given.
+pub type Connection = routed(List<Route>) | faulty(Fault)
 
 // Just one of these cases can be true of any copper.
-pub spec fn Connection.is_true_of(self, runs: [Run], sender: Point, receiver: Point) -> Bool {
-  is_through = are_joined(runs, pad(sender), pad(receiver))
+pub spec fn Connection.is_true_of(self, runs: [Run], sender: Point, receivers: [Point]) -> Bool {
+  is_through = every receiver in receivers { are_joined(runs, pad(sender), pad(receiver)) }
   match self {
     :faulty(:looped(_)) => has_loop(runs)
     :faulty(:gap(_)) => not has_loop(runs) and not is_through
     :faulty(:loose(_)) => not has_loop(runs) and is_through and not is_all_joined(runs, pad(sender))
-    :routed(route) => not has_loop(runs)
+    :routed(routes) => not has_loop(runs)
       and is_through
       and is_all_joined(runs, pad(sender))
-      and every way: Way {
-        if ways.leads(runs, way.stops, pad(sender), pad(receiver)) {
-          route.corners == ways.corners_of(way.stops)
-        }
-      }
+      and routes.size == receivers.size
+      and every i, route in routes { route.is_only_way(runs, sender, receivers[i]) }
   }
 }
 
-pub fn trace_route(sender: Point, receiver: Point, segments: [Segment]) -> Connection {
-  // Every loop and gap is found, and none is reported that isn't there.
-  claim runs_of(segments) returns _ and result.is_true_of(runs_of(segments), sender, receiver)
-
-  :routed(route_along(runs_of(segments), sender, receiver) catch fault { return :faulty(fault) })
+pub spec fn Route.is_only_way(self, runs: [Run], sender: Point, receiver: Point) -> Bool {
+  every way: Way {
+    if ways.leads(runs, way.stops, pad(sender), pad(receiver)) {
+      @corners == ways.corners_of(way.stops)
+    }
+  }
 }
 
-// Reversing any of the segments, and then putting them in any order, gives the same route, or the
+pub fn trace_routes(sender: Point, receivers: [Point], segments: [Segment]) -> Connection {
+  // Every loop and gap is found, and none is reported that isn't there.
+  claim runs_of(segments) returns _ and result.is_true_of(runs_of(segments), sender, receivers)
+
+  routes_along(runs_of(segments), sender, receivers) catch fault { :faulty(fault) }
+}
+
+// Reversing any of the segments, and then putting them in any order, gives the same routes, or the
 // same fault at the same place.
 pub proof fn listing_is_ignored(
   sender: Point,
-  receiver: Point,
+  receivers: [Point],
   listed: [Segment],
   flipped: [Segment],
   shuffled: [Segment],
 ) {
   require geometry.has_same_ends(listed, flipped), is_permutation(flipped, shuffled)
 
-  claim if trace_route(sender, receiver, listed) returns connection {
-    trace_route(sender, receiver, shuffled) == connection
+  claim if trace_routes(sender, receivers, listed) returns connection {
+    trace_routes(sender, receivers, shuffled) == connection
   }
 
   geometry.one_standard_listing(listed, flipped, shuffled)
 }
 
-// Whatever copper is added to a sound connection, its route stays exactly as it was, unless there's
-// now a loop or loose copper. A dead end is neither, so it never adds to the delay.
+// Whatever copper is added to a sound connection, its routes stay exactly as they were, unless
+// there's now a loop or loose copper. A dead end is neither, so it never adds to a delay.
 pub proof fn dead_ends_are_ignored(
   sender: Point,
-  receiver: Point,
+  receivers: [Point],
   segments: [Segment],
   more: [Segment],
 ) {
   require every segment in segments { more.has(segment) }
 
-  claim if trace_route(sender, receiver, segments) returns :routed(route)
-      and trace_route(sender, receiver, more) returns connection {
-    connection == :routed(route)
+  claim if trace_routes(sender, receivers, segments) returns :routed(routes)
+      and trace_routes(sender, receivers, more) returns connection {
+    (connection is :routed(after) and after == routes)
       or has_loop(runs_of(more))
       or not is_all_joined(runs_of(more), pad(sender))
   }
 
-  if trace_route(sender, receiver, segments) returns :routed(route)
-      and trace_route(sender, receiver, more) returns _ {
-    route_survives(route, sender, receiver, runs_of(segments), segments, runs_of(more), more)
+  if trace_routes(sender, receivers, segments) returns :routed(routes)
+      and trace_routes(sender, receivers, more) returns _ {
+    (runs, longer) = (runs_of(segments), runs_of(more))
+    prove every i, route in routes { route.is_a_way(longer, sender, receivers[i]) } by {
+      route_survives(route, sender, receivers[i], runs, segments, longer, more)
+    }
   }
 }
 
-fn route_along(runs: [Run], sender: Point, receiver: Point) -> Route {
+// A sound connection's route to a receiver is what it would be if that were its only receiver.
+pub proof fn other_receivers_are_ignored(
+  sender: Point,
+  receivers: [Point],
+  index: Size,
+  segments: [Segment],
+) {
+  require index < receivers.size
+
+  claim if trace_routes(sender, receivers, segments) returns :routed(routes)
+      and trace_routes(sender, [receivers[index]], segments) returns alone {
+    alone is :routed(only) and only == [routes[index]]
+  }
+}
+
+fn routes_along(runs: [Run], sender: Point, receivers: [Point]) -> Connection {
   proved require geometry.are_apart(runs)
 
-  claim if succeeds { Connection.routed(result).is_true_of(runs, sender, receiver) }
-  claim if fails fault { Connection.faulty(fault).is_true_of(runs, sender, receiver) }
+  claim if succeeds { result.is_true_of(runs, sender, receivers) }
+  claim if fails fault { Connection.faulty(fault).is_true_of(runs, sender, receivers) }
 
   var wiring = Wiring.of(runs)
   start = wiring.attach_pad(sender, runs)
-  goal = wiring.attach_pad(receiver, runs)
-  proof finished_wiring_tells_all(wiring, pad(sender), pad(receiver))
+  first_receiver_node = wiring.node_count()
+  goals = wiring.attach_pads(receivers, runs)
+  proof finished_wiring_tells_all(wiring, pad(sender), pad(sender))
+  prove every i, receiver in receivers {
+    are_joined(runs, pad(sender), pad(receiver))
+      == forest.are_joined(wiring.forest.links, start, goals[i])
+  } by {
+    joined_alike(wiring, pad(sender), pad(receiver))
+  }
 
-  node_count = runs.size + wiring.spots.size
-  is_reached = wiring.forest.joined_to(start, node_count)
-  if not is_reached[goal] {
-    fail Fault.gap(wiring.tip_at_gap(runs, is_reached, receiver) else sender)
+  is_reached = wiring.forest.joined_to(start, wiring.node_count())
+  var missed = List<Point>()
+  for index, goal in goals {
+    if not is_reached[goal] { missed.push(receivers[index]) }
+  }
+
+  if not missed.is_empty() {
+    fail Fault.gap(wiring.tip_at_gap(runs, is_reached, missed, first_receiver_node) else sender)
   }
 
   for index, run in runs {
@@ -112,10 +147,14 @@ fn route_along(runs: [Run], sender: Point, receiver: Point) -> Route {
     if not is_reached[index] { fail Fault.loose(run.from) }
   }
 
-  // With no loops, that's the only path there is.
-  nodes = wiring.forest.trail(start, goal, node_count)
-  proof trail_is_the_only_way(wiring, nodes, pad(sender), pad(receiver))
-  Route { corners: wiring.corners_on(nodes) }
+  // With no loops, those are the only paths there are.
+  trails = wiring.forest.trails(start, goals, wiring.node_count())
+  routes = trails.map(nodes => Route { corners: wiring.corners_on(nodes) })
+  prove every i, route in routes { route.is_only_way(runs, sender, receivers[i]) } by {
+    trail_is_the_only_way(wiring, trails[i], pad(sender), pad(receivers[i]))
+  }
+
+  :routed(routes)
 }
 
 // A graph with no cycles, which links each run to the spots where it meets a pad or another run.
@@ -132,6 +171,8 @@ type Wiring {
     0 <= link.0 < @run_count <= link.1 < @run_count + @spots.size
       and @runs[link.0].holds(@spots.entry_list()[link.1 - @run_count].key)
   }
+
+fn Wiring.node_count(self) -> Size { @run_count + @spots.size }
 
 // This fails at the first loop, so a dense mesh never has all of its crossings worked out.
 fn Wiring.of(runs: [Run]) -> Wiring {
@@ -218,10 +259,26 @@ fn Wiring.attach_pad(edit self, point: Point, runs: [Run]) -> Size {
   @node_at(Spot.at(point))
 }
 
+fn Wiring.attach_pads(edit self, points: [Point], runs: [Run]) -> List<Size> {
+  proved require @runs == runs
+
+  claim if succeeds {
+    @extends(old self)
+      and result.size == points.size
+      and every i, point in points { @is_end(pad(point)) and result[i] == @node_of(pad(point)) }
+  }
+
+  claim if fails fault { fault is :looped(_) and has_loop(runs) }
+
+  var nodes = List<Size>()
+  for point in points { nodes.push(@attach_pad(point, runs)) }
+  nodes
+}
+
 fn Wiring.node_at(edit self, spot: Spot) -> Size {
   claim @extends(old self) and @spots.get(spot) == result
 
-  next = @run_count + @spots.size
+  next = @node_count()
   @spots.get_or_insert(spot, next)
 }
 
@@ -239,22 +296,29 @@ fn Wiring.link(edit self, run: Size, spot: Spot) {
   }
 }
 
-// The tip of the sender's copper that's nearest to the receiver or to an end of the copper that's
-// cut off. It's none if the sender has no copper.
-fn Wiring.tip_at_gap(self, runs: [Run], is_reached: [Bool], receiver: Point) -> Point? {
-  var tips = List<Point>(), cut_off = Set<Point>()
+// The tip of the sender's copper that's nearest to a receiver that it misses, or to an end of the
+// copper that's cut off. It's none if the sender has no copper. The nodes from
+// `first_receiver_node` on are spots where there's only a receiver, so the copper can stop at one.
+fn Wiring.tip_at_gap(
+  self,
+  runs: [Run],
+  is_reached: [Bool],
+  missed: [Point],
+  first_receiver_node: Size,
+) -> Point? {
+  var tips = List<Point>(), cut_off = Set.of(missed)
   for index, run in runs {
     for end in [run.from, run.to] {
       if not is_reached[index] {
         cut_off.add(end)
-      } else if not @spots.has(Spot.at(end)) {
-        tips.push(end)  // Neither a pad nor another run meets it.
+      } else if not (@spots.get(Spot.at(end)) is some(node) and node < first_receiver_node) {
+        tips.push(end)  // Neither the sender nor another run meets it.
       }
     }
   }
 
   tips.min_by(tip => {
-    var width = tip.distance_to(receiver)
+    var width = tip.distance_to(missed[0])
     for end in cut_off { width = min(width, tip.distance_to(end)) }
     width
   })
@@ -263,10 +327,9 @@ fn Wiring.tip_at_gap(self, runs: [Run], is_reached: [Bool], receiver: Point) -> 
 fn Wiring.corners_on(self, nodes: [Int]) -> List<Point> {
   claim result == ways.corners_of(nodes.map(node => @stop_at(node)))
 
-  spots = @spots.keys()
   var corners = List<Point>()
   for node in nodes {
-    if node >= @run_count { corners.push(spots[node - @run_count].point) }
+    if node >= @run_count { corners.push(@spots.key_at(node - @run_count).point) }
   }
 
   corners

@@ -5,7 +5,11 @@ fn at(x: Coordinate, y: Coordinate, depth: Depth = 0) -> Point { Point { x, y, d
 
 fn path(points: [Point]) -> List<Segment> { Route { corners: copy points }.legs() }
 
-fn through(corners: [Point]) -> Connection { :routed(Route { corners: copy corners }) }
+fn through(corners: [Point]) -> Connection { :routed([Route { corners: copy corners }]) }
+
+fn trace_route(sender: Point, receiver: Point, segments: [Segment]) -> Connection {
+  trace_routes(sender, [receiver], segments)
+}
 
 // Traces from (0, 0) to (10, 0).
 fn across(segments: [Segment]) -> Connection { trace_route(at(0, 0), at(10, 0), segments) }
@@ -70,6 +74,29 @@ test "a gap isn't reported at the sender or a corner, where the copper carries o
 test "a gap isn't reported at a dead end that happens to be nearer the receiver" {
   broken = path([at(0, 0), at(0, 10), at(5, 10)]) + path([at(6, 10), at(10, 10), at(10, 0)])
   expect across(broken + path([at(0, 3), at(6, 3)])) == :faulty(:gap(at(5, 10)))
+}
+
+test "a route has no corner at a receiver that it only passes" {
+  slanted = path([at(0, 0), at(2, 2), at(2, 2, 9)])
+  expect trace_routes(at(0, 0), [at(2, 2, 9), at(1, 1), at(2, 2, 4)], slanted) is :routed(routes)
+    and routes == [
+      Route { corners: [at(0, 0), at(2, 2), at(2, 2, 9)] },
+      Route { corners: [at(0, 0), at(1, 1)] },
+      Route { corners: [at(0, 0), at(2, 2), at(2, 2, 4)] },
+    ]
+}
+
+test "the copper may stop at a receiver that it reaches, but not at one where it carries on" {
+  broken = path([at(0, 0), at(4, 0), at(4, 3)]) + path([at(4, 4), at(4, 9)])
+  reached = each(at(2, 0), at(4, 0), at(4, 3))
+  expect trace_routes(at(0, 0), [reached, at(4, 9)], broken) == :faulty(:gap(at(4, 3)))
+  expect trace_routes(at(0, 0), [at(4, 9), reached], broken) == :faulty(:gap(at(4, 3)))
+}
+
+test "a gap isn't reported at a receiver that's far from the break" {
+  fork = straight + path([at(2, 0), at(2, 5)])
+  expect trace_routes(at(0, 0), [at(2, 5), at(11, 0)], fork) == :faulty(:gap(at(10, 0)))
+  expect trace_routes(at(0, 0), [at(10, 0), at(2, 7)], fork) == :faulty(:gap(at(2, 5)))
 }
 
 test "loose copper is reported" {

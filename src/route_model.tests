@@ -1,8 +1,8 @@
 // Compares routes with a slow model that has no geometry. It cuts the copper into single steps on a
-// grid, and nibbles away dead ends until only the route and any loops are left.
+// grid, and nibbles away dead ends until only a route and any loops are left.
 import random { Rng }
 import ./geometry { Point, Segment }
-import ./route { Route, trace_route }
+import ./route { Route, trace_routes }
 import ./sample_boards { Drawing }
 
 type Step = (Point, Point)
@@ -71,24 +71,25 @@ fn corners_along(take steps: List<Step>, sender: Point) -> List<Point> {
 
 // Checks one drawing, and returns what kind of connection it was.
 fn compare(drawing: Drawing) -> Text {
-  Drawing { sender, receiver, segments } = drawing
+  Drawing { sender, receivers, segments } = drawing
   steps = steps_of(segments)
   loops = without_dead_ends(steps, [])
   reached = flood(steps, sender)
-  connection = trace_route(sender, receiver, segments)
+  connection = trace_routes(sender, receivers, segments)
 
   if not loops.is_empty() {
     expect connection is :faulty(:looped(place)) and loops.any(step => touches(step, place))
     "looped"
-  } else if not reached.has(receiver) {
+  } else if not receivers.all(receiver => reached.has(receiver)) {
     expect connection is :faulty(:gap(place)) and places_it_stops(steps, sender).has(place)
     "gap"
   } else if steps.any(step => not reached.has(step.0)) {
     expect connection is :faulty(:loose(place)) and not reached.has(place)
     "loose"
   } else {
-    corners = corners_along(without_dead_ends(steps, [sender, receiver]), sender)
-    expect connection == :routed(Route { corners })
+    paths = receivers.map(receiver => without_dead_ends(steps, [sender, receiver]))
+    expect connection is :routed(routes)
+      and routes == paths.map(path => Route { corners: corners_along(path, sender) })
     "routed"
   }
 }
@@ -120,11 +121,14 @@ fn draw(edit rng: Rng) -> Drawing {
 
   rng.shuffle(edit segments)
   start = point_on(segments, edit rng) else sender
-  Drawing {
-    sender: start,
-    receiver: if start == here { Point { ..here, x: here.x + 2 } } else { here },
-    segments,
+  var receivers: List<Point> = [if start == here { Point { ..here, x: here.x + 2 } } else { here }]
+  for _ in 0..rng.below(4) {
+    if point_on(segments, edit rng) is some(point) and point != start {
+      receivers.push_unique(point)
+    }
   }
+
+  Drawing { sender: start, receivers, segments }
 }
 
 fn point_on(segments: [Segment], edit rng: Rng) -> Point? {
@@ -159,9 +163,9 @@ test "a nick anywhere in a sound route is reported at the nick" (seed: u64) {
   var rng = random.new(seed), drawing = draw(edit rng)
   while compare(drawing) != "routed" { drawing = draw(edit rng) }
 
-  Drawing { sender, receiver, segments } = drawing
+  Drawing { sender, receivers, segments } = drawing
   steps = steps_of(segments)
-  for nicked in without_dead_ends(steps, [sender, receiver]) {
+  for nicked in without_dead_ends(steps, [sender] + receivers) {
     others = steps.filter(step => step != nicked)
     (near, far) = if flood(others, sender).has(nicked.0) { nicked } else { (nicked.1, nicked.0) }
     nick = partway(near, far, 50)
@@ -169,6 +173,6 @@ test "a nick anywhere in a sound route is reported at the nick" (seed: u64) {
     var copper = others.map(step => Segment { from: enlarged(step.0), to: enlarged(step.1) })
     copper.push(Segment { from: enlarged(near), to: nick })
     copper.push(Segment { from: partway(near, far, 51), to: enlarged(far) })
-    expect trace_route(enlarged(sender), enlarged(receiver), copper) == :faulty(:gap(nick))
+    expect trace_routes(enlarged(sender), receivers.map(enlarged), copper) == :faulty(:gap(nick))
   }
 }

@@ -10,14 +10,14 @@ pub table Plane | depth: geometry.Depth {
   bottom        | 1_600_000
 }
 
-pub data Drawing { sender: Point, receiver: Point, segments: List<Segment> }
+pub data Drawing { sender: Point, receivers: List<Point>, segments: List<Segment> }
 pub data SampleGroup { tolerance_ps: board.Picoseconds, signals: List<Drawing> }
 
 // One trace on the top layer, where a millimeter takes 5.9 ps.
 pub fn straight(length: Millimeters) -> Drawing {
   sender = Point { x: 0, y: 0, depth: 0 }
   receiver = Point { ..sender, x: length.units }
-  Drawing { sender, receiver, segments: [Segment { from: sender, to: receiver }] }
+  Drawing { sender, receivers: [receiver], segments: [Segment { from: sender, to: receiver }] }
 }
 
 // The groups are named g0, g1 and so on, and g1's signals are g1s0, g1s1 and so on.
@@ -39,7 +39,7 @@ fn signal_entry(name: Str, drawing: Drawing) -> Text {
   traces = drawing.segments.filter(piece => piece.from.depth == piece.to.depth).map(trace_entry)
   vias = drawing.segments.filter(piece => piece.from.depth != piece.to.depth).map(via_entry)
   """
-    \{"name": "{name}", "sender": {pad(drawing.sender)}, "receiver": {pad(drawing.receiver)},
+    \{"name": "{name}", "sender": {pad(drawing.sender)}, "receiver": {pad(drawing.receivers[0])},
     "traces": [{traces.join(", ")}], "vias": [{vias.join(", ")}]}
     """
 }

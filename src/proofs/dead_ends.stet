@@ -69,6 +69,13 @@ proof fn corners_stay(stops: [Stop], runs: [Run], longer: [Run]) {
   claim ways.corners_of(stops.map(stop => moved(stop, runs, longer))) == ways.corners_of(stops)
 }
 
+spec fn Route.is_a_way(self, runs: [Run], sender: Point, receiver: Point) -> Bool {
+  any way: Way {
+    ways.leads(runs, way.stops, pad(sender), pad(receiver))
+      and ways.corners_of(way.stops) == @corners
+  }
+}
+
 proof fn route_survives(
   route: Route,
   sender: Point,
@@ -80,13 +87,9 @@ proof fn route_survives(
 ) {
   require geometry.are_runs_of(runs, segments), geometry.are_runs_of(longer, more)
   require every segment in segments { more.has(segment) }
-  require Connection.routed(route).is_true_of(runs, sender, receiver)
+  require are_joined(runs, pad(sender), pad(receiver)), route.is_only_way(runs, sender, receiver)
 
-  spec is_kept = any way: Way {
-    ways.leads(longer, way.stops, pad(sender), pad(receiver))
-      and ways.corners_of(way.stops) == route.corners
-  }
-
+  spec is_kept = route.is_a_way(longer, sender, receiver)
   claim is_kept
 
   prove every first: Way {
