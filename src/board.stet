@@ -11,7 +11,12 @@ pub type Picoseconds = Decimal(3)
 pub type GivenDelay = Picoseconds where 0 <= it <= 1_000_000
 
 pub data Layer { name: Name, depth: Depth }
-pub data Signal { name: Name, sender: Point, receiver: Point, segments: List<Segment> }
+
+// A signal that gives `receiver` has just one, with no name. A group's signals are compared
+// wherever their receivers' names are equal, so those are all compared with each other.
+pub data Receiver { name: Name?, at: Point }
+
+pub data Signal { name: Name, sender: Point, receivers: List<Receiver>, segments: List<Segment> }
 pub data Group { name: Name, tolerance: GivenDelay, signals: List<Signal> }
 pub data Board { layers: List<Layer>, groups: List<Group> }
 
@@ -19,7 +24,7 @@ pub data Board { layers: List<Layer>, groups: List<Group> }
 pub spec fn Signal.is_relisted_as(self, other: Signal) -> Bool {
   @name == other.name
     and @sender == other.sender
-    and @receiver == other.receiver
+    and @receivers == other.receivers
     and any flipped: List<Segment> {
       geometry.has_same_ends(@segments, flipped) and is_permutation(flipped, other.segments)
     }
@@ -146,7 +151,7 @@ fn read_signal(entry: SignalEntry, layers: [Layer]) -> Signal {
     segments.push(Segment { from, to: point_on(layers, via.to, via.at) })
   }
 
-  Signal { name: entry.name, sender, receiver, segments }
+  Signal { name: entry.name, sender, receivers: [Receiver { name: none, at: receiver }], segments }
 }
 
 fn point_on(layers: [Layer], layer: Str, at: [Offset; 2]) -> Point {

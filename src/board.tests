@@ -30,7 +30,13 @@ test "traces and vias become segments, to the nanometer" {
     Segment { from: corner, to: receiver },
   ]
 
-  signal = Signal { name: "A", sender, receiver, segments }
+  signal = Signal {
+    name: "A",
+    sender,
+    receivers: [Receiver { name: none, at: receiver }],
+    segments,
+  }
+
   expect Board.read(board_with(group)).groups
     == [Group { name: "bus", tolerance: 2.5, signals: [signal] }]
 }

@@ -12,7 +12,7 @@ pub data Row { name: Text, verdict: Verdict, copper: CopperTotal }
 pub data GroupFindings { name: Text, tolerance: GivenDelay, rows: List<Row> }
 
 pub fn GroupFindings.is_matched(self) -> Bool {
-  claim result == every row in @rows { row.verdict is :on_time(_, _) }
+  claim result == every row in @rows { row.verdict.passes() }
 
   is_matched(@rows.map(row => row.verdict))
 }

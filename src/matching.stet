@@ -1,32 +1,44 @@
-// Decides which signals of a group arrive together.
-import ./board { Group, Invalid, Signal }
+// Decides which signals of a group arrive together at each receiver.
+import ./board { Group, Invalid, Name, Signal }
 import ./delays { Delay, Delays, exactly }
 import ./geometry
-import ./route { Fault, Route, trace_routes }
+import ./route { Connection, Fault, Route, trace_routes }
 
-pub data Timing { route: Route, delay: Delay }
-pub type Arrival = timed(Timing) | faulty(Fault)
+// How a signal gets to one of its receivers.
+pub data Timing { receiver: Name?, route: Route, delay: Delay }
+pub type Arrival = timed(List<Timing>) | faulty(Fault)
 
-// `lead` is how long before the group's latest signal this one arrives.
-pub type Verdict = on_time(Timing, lead: Delay) | early(Timing, lead: Delay) | faulty(Fault)
+// `lead` is how long before the group's latest signal at that receiver this one arrives.
+pub data Standing { timing: Timing, lead: Delay, is_early: Bool }
+
+// A sound signal has a standing at each of its receivers, as they're listed.
+pub type Verdict = timed(List<Standing>) | faulty(Fault)
 
 pub fn Verdict.passes(self) -> Bool {
-  claim result == not (self is :early(_, _) | :faulty(_))
+  claim result == (self is :timed(standings) and every one in standings { not one.is_early })
 
-  self is :on_time(_, _)
+  self is :timed(standings) and not standings.any(standing => standing.is_early)
 }
 
 pub fn is_matched(verdicts: [Verdict]) -> Bool {
-  claim result == every verdict in verdicts { verdict is :on_time(_, _) }
+  claim result == every verdict in verdicts { verdict.passes() }
 
   verdicts.all(verdict => verdict.passes())
 }
 
+spec fn Verdict.standings(self) -> [Standing] {
+  if self is :timed(standings) { standings } else { [] }
+}
+
 spec fn Verdict.arrival(self) -> Arrival {
   match self {
-    :on_time(timing, _) | :early(timing, _) => :timed(timing)
+    :timed(standings) => :timed(standings.map(standing => standing.timing))
     :faulty(fault) => :faulty(fault)
   }
+}
+
+fn connection_of(signal: Signal) -> Connection {
+  trace_routes(signal.sender, signal.receivers.map(receiver => receiver.at), signal.segments)
 }
 
 // Returns a verdict for each of the group's signals.
@@ -37,48 +49,43 @@ pub fn check_group(group: Group, delays: Delays) -> List<Verdict> {
   // A broken or looped connection is reported as that, and its group isn't matched.
   claim if succeeds {
     result.size == group.signals.size and every i, signal in group.signals {
-      if trace_routes(signal.sender, [signal.receiver], signal.segments) is :faulty(fault) {
+      if connection_of(signal) is :faulty(fault) {
         result[i] == :faulty(fault) and not result[i].passes() and not is_matched(result)
       }
     }
   }
 
-  // Every other signal is given its own route, and the sum of the user's delays along that route.
+  // Every other signal is given its own route to each receiver, and the sum of the user's delays
+  // along that route.
   claim if succeeds {
     every i, signal in group.signals {
-      trace_routes(signal.sender, [signal.receiver], signal.segments) returns _
-        and is_arrival_of(result[i].arrival(), signal, delays)
+      connection_of(signal) returns _ and is_arrival_of(result[i].arrival(), signal, delays)
     }
   }
 
-  // A signal passes just if its lead on the latest is within this group's own tolerance.
+  // A signal is early at a receiver just if its lead on the latest there is over this group's own
+  // tolerance.
   spec tolerance = group.tolerance.units * 1_000_000
   claim if succeeds {
     every verdict in result {
-      if verdict is :on_time(timing, lead) | :early(timing, lead) {
-        is_latest(timing.delay.units + lead.units, result.map(one => one.arrival()))
-          and verdict.passes() == (lead.units <= tolerance)
+      every standing in verdict.standings() {
+        standing.is_judged_among(result.map(one => one.arrival()), tolerance)
       }
     }
   }
 
-  // Two signals that pass never arrive further apart than that.
+  // Two signals that pass never arrive further apart than that at a receiver that both have.
   claim if succeeds {
     every a in result {
       every b in result {
-        if a is :on_time(one, _) and b is :on_time(other, _) {
-          one.delay.units - other.delay.units <= tolerance
-        }
+        if a.passes() and b.passes() { are_within(a.standings(), b.standings(), tolerance) }
       }
     }
   }
 
   var arrivals = List<Arrival>()
   for done, signal in group.signals {
-    invariant every one in group.signals[..done] {
-      trace_routes(one.sender, [one.receiver], one.segments) returns _
-    }
-
+    invariant every one in group.signals[..done] { connection_of(one) returns _ }
     invariant every i in 0..done { is_arrival_of(arrivals[i], group.signals[i], delays) }
 
     arrivals.push(arrival_of(signal, delays))
@@ -111,8 +118,7 @@ pub proof fn listing_is_ignored(group: Group, other: Group, delays: Delays) {
 }
 
 proof fn one_arrival(signal: Signal, other: Signal, a: Arrival, b: Arrival, delays: Delays) {
-  require signal.is_relisted_as(other),
-    trace_routes(signal.sender, [signal.receiver], signal.segments) returns _
+  require signal.is_relisted_as(other), connection_of(signal) returns _
   require is_arrival_of(a, signal, delays), is_arrival_of(b, other, delays)
 
   claim a == b
@@ -127,16 +133,39 @@ proof fn one_arrival(signal: Signal, other: Signal, a: Arrival, b: Arrival, dela
   }
 }
 
-// Some signal arrives at this time, and none after it.
-spec fn is_latest(units: Int, arrivals: [Arrival]) -> Bool {
-  (any arrival in arrivals { arrival is :timed(timing) and timing.delay.units == units })
+spec fn are_within(standings: [Standing], others: [Standing], tolerance: Int) -> Bool {
+  every one in standings {
+    every other in others {
+      if one.timing.receiver == other.timing.receiver {
+        one.timing.delay.units - other.timing.delay.units <= tolerance
+      }
+    }
+  }
+}
+
+spec fn Standing.is_judged_among(self, arrivals: [Arrival], tolerance: Int) -> Bool {
+  is_latest(@timing.delay.units + @lead.units, @timing.receiver, arrivals)
+    and @is_early == (@lead.units > tolerance)
+}
+
+spec fn Arrival.timings(self) -> [Timing] {
+  if self is :timed(timings) { timings } else { [] }
+}
+
+// Some signal arrives at the receiver at this time, and none after it.
+spec fn is_latest(units: Int, receiver: Name?, arrivals: [Arrival]) -> Bool {
+  (any arrival in arrivals {
+    any timing in arrival.timings() { timing.receiver == receiver and timing.delay.units == units }
+  })
     and every arrival in arrivals {
-      if arrival is :timed(timing) { timing.delay.units <= units }
+      every timing in arrival.timings() {
+        if timing.receiver == receiver { timing.delay.units <= units }
+      }
     }
 }
 
 pub spec fn can_be_timed(signal: Signal, delays: Delays) -> Bool {
-  match trace_routes(signal.sender, [signal.receiver], signal.segments) {
+  match connection_of(signal) {
     :faulty(_) => true
     :routed(routes) => every route in routes {
       delays.cover(route.corners) and delays.total(route.corners) <= Int.max_value()
@@ -145,98 +174,81 @@ pub spec fn can_be_timed(signal: Signal, delays: Delays) -> Bool {
 }
 
 spec fn is_arrival_of(arrival: Arrival, signal: Signal, delays: Delays) -> Bool {
-  match trace_routes(signal.sender, [signal.receiver], signal.segments) {
+  match connection_of(signal) {
     :faulty(fault) => arrival == :faulty(fault)
-    :routed(routes) => arrival is :timed(timing)
-      and routes == [timing.route]
-      and timing.delay.units == delays.total(timing.route.corners)
+    :routed(routes) => arrival is :timed(timings)
+      and timings.size == routes.size == signal.receivers.size
+      and every i, timing in timings {
+        timing.receiver == signal.receivers[i].name
+          and timing.route == routes[i]
+          and timing.delay.units == delays.total(routes[i].corners)
+      }
   }
 }
 
 fn arrival_of(signal: Signal, delays: Delays) -> Arrival {
   claim succeeds == can_be_timed(signal, delays)
-  claim trace_routes(signal.sender, [signal.receiver], signal.segments) returns _
+  claim connection_of(signal) returns _
   claim if succeeds { is_arrival_of(result, signal, delays) }
 
-  match trace_routes(signal.sender, [signal.receiver], signal.segments) {
+  match connection_of(signal) {
     :faulty(fault) => :faulty(fault)
     :routed(routes) => {
-      route = routes[0]
-      delay = delays.along(route) catch e {
-        fail Invalid { message: "signal {signal.name}: {e.message}" }
+      var timings = List<Timing>()
+      for i, route in routes {
+        delay = delays.along(route) catch e {
+          fail Invalid { message: "signal {signal.name}: {e.message}" }
+        }
+
+        timings.push(Timing { receiver: signal.receivers[i].name, route, delay })
       }
 
-      :timed(Timing { route, delay })
+      :timed(timings)
     }
   }
 }
 
 fn judge(arrivals: [Arrival], tolerance: Delay) -> List<Verdict> {
-  claim result.size == arrivals.size
-
-  // Each verdict is about its own signal, and a lead that equals the tolerance passes.
-  claim every i, arrival in arrivals {
-    match result[i] {
-      :faulty(fault) => arrival == :faulty(fault)
-      :on_time(timing, lead) => arrival == :timed(timing) and lead <= tolerance
-      :early(timing, lead) => arrival == :timed(timing) and lead > tolerance
-    }
-  }
-
-  // No signal arrives more than the tolerance after one that passes.
-  claim every verdict in result {
-    if verdict is :on_time(timing, _) {
-      every other in arrivals {
-        if other is :timed(later) { later.delay - timing.delay <= tolerance }
-      }
-    }
-  }
-
-  // A signal is only called early if another one really does arrive that much later.
-  claim every verdict in result {
-    if verdict is :early(timing, lead) {
-      any other in arrivals {
-        other is :timed(later) and later.delay - timing.delay == lead
-      }
-    }
-  }
-
-  // A lead is measured from the latest arrival.
+  // Each verdict is about its own signal.
   claim result.map(verdict => verdict.arrival()) == arrivals
+
+  // A lead is measured from the latest arrival at that receiver, so a signal is only called early
+  // if another one really does arrive that much later. A lead that equals the tolerance passes.
   claim every verdict in result {
-    if verdict is :on_time(timing, lead) | :early(timing, lead) {
-      is_latest(timing.delay.units + lead.units, arrivals)
-    }
+    every standing in verdict.standings() { standing.is_judged_among(arrivals, tolerance.units) }
   }
 
-  latest = latest_delay(arrivals)
+  latest = latest_delays(arrivals)
   arrivals.map(arrival => verdict_on(arrival, latest, tolerance))
 }
 
-// Zero if every connection is faulty.
-fn latest_delay(arrivals: [Arrival]) -> Delay {
-  claim if arrivals.any(arrival => arrival is :timed(_)) { is_latest(result.units, arrivals) }
-
-  var latest: Delay = 0
-  for done, arrival in arrivals {
-    invariant if arrivals[..done].any(one => one is :timed(_)) {
-      is_latest(latest.units, arrivals[..done])
-    } else {
-      latest == 0
+// Has each receiver that a sound signal has.
+fn latest_delays(arrivals: [Arrival]) -> Map<Name?, Delay> {
+  claim every arrival in arrivals {
+    every timing in arrival.timings() {
+      result.get(timing.receiver) is some(latest)
+        and is_latest(latest.units, timing.receiver, arrivals)
     }
+  }
 
-    if arrival is :timed(timing) { latest = max(latest, timing.delay) }
+  var latest = Map<Name?, Delay>()
+  for arrival in arrivals {
+    :timed(timings) = arrival else continue
+    for timing in timings {
+      edit so_far = latest.get_or_insert(timing.receiver, 0)
+      so_far = max(so_far, timing.delay)
+    }
   }
 
   latest
 }
 
-fn verdict_on(arrival: Arrival, latest: Delay, tolerance: Delay) -> Verdict {
+fn verdict_on(arrival: Arrival, latest: Map<Name?, Delay>, tolerance: Delay) -> Verdict {
   match arrival {
     :faulty(fault) => :faulty(fault)
-    :timed(timing) => {
-      lead = latest - timing.delay
-      if lead <= tolerance { :on_time(timing, lead) } else { :early(timing, lead) }
-    }
+    :timed(timings) => :timed(timings.map(timing => {
+      lead = latest[timing.receiver] - timing.delay
+      Standing { timing, lead, is_early: lead > tolerance }
+    }))
   }
 }

@@ -6,7 +6,7 @@ import ./board { Layer, name_at }
 import ./delays { Delay, Delays, exactly }
 import ./findings { Row, GroupFindings }
 import ./geometry { Depth, Millimeters, Point }
-import ./matching { Verdict }
+import ./matching { Standing }
 import ./route { Fault, Route }
 
 pub fn text_of(groups: [GroupFindings], layers: [Layer], delays: Delays) -> Text {
@@ -24,11 +24,10 @@ fn group_text(group: GroupFindings, layers: [Layer], delays: Delays) -> Text {
 
   for row in rows {
     match row.verdict {
-      :on_time(_, _) => {}
       :faulty(fault) => lines.push("  {row.name} is {describe_fault(fault, layers)}")
-      :early(timing, lead) => {
-        choices = depths_visited(timing.route).map(depth => {
-          extra = extra_length(lead, exactly(tolerance), delays.rate_at(depth))
+      :timed(standings) => for standing in standings.filter(one => one.is_early) {
+        choices = depths_visited(standing.timing.route).map(depth => {
+          extra = extra_length(standing.lead, exactly(tolerance), delays.rate_at(depth))
           "{describe_length(extra)} on {name_at(layers, depth)}"
         })
 
@@ -66,33 +65,32 @@ fn table_of(rows: [Row]) -> Text {
   ]
 
   for row in rows {
-    // A lead is rounded up, so that one that fails never looks equal to the tolerance.
-    numbers: List<Text> = match row.verdict {
-      :on_time(timing, lead) | :early(timing, lead) => [
-        millimeters(timing.route.length_nm()),
-        picoseconds(timing.delay, :half_up),
-        picoseconds(lead, :ceiling),
-      ]
-      :faulty(_) => ["-", "-", "-"]
+    old_word: Text = if row.copper.passes { "pass" } else { "fail" }
+    timing: List<Text> = match row.verdict {
+      :timed(standings) => timing_cells(standings[0])
+      :faulty(fault) => ["-", "-", "-", fault_word(fault)]
     }
 
-    old_word: Text = if row.copper.passes { "pass" } else { "fail" }
-    cells.push(
-      [row.name, millimeters(row.copper.copper_nm), old_word]
-        + numbers
-        + [verdict_word(row.verdict)]
-    )
+    cells.push([row.name, millimeters(row.copper.copper_nm), old_word] + timing)
   }
 
   unicode.format_table(cells, [:left, :right, :left, :right, :right, :right, :left])
 }
 
-table verdict_word(verdict: Verdict) -> Text {
-  :on_time(_, _)      => "pass"
-  :early(_, _)        => "EARLY"
-  :faulty(:gap(_))    => "BROKEN"
-  :faulty(:loose(_))  => "BROKEN"
-  :faulty(:looped(_)) => "LOOPED"
+// A lead is rounded up, so that one that fails never looks equal to the tolerance.
+fn timing_cells(standing: Standing) -> List<Text> {
+  [
+    millimeters(standing.timing.route.length_nm()),
+    picoseconds(standing.timing.delay, :half_up),
+    picoseconds(standing.lead, :ceiling),
+    if standing.is_early { "EARLY" } else { "pass" },
+  ]
+}
+
+table fault_word(fault: Fault) -> Text {
+  :gap(_)    => "BROKEN"
+  :loose(_)  => "BROKEN"
+  :looped(_) => "LOOPED"
 }
 
 fn describe_fault(fault: Fault, layers: [Layer]) -> Text {
