@@ -63,12 +63,16 @@ data GroupEntry {
 data SignalEntry {
   name: Name,
   sender: PadEntry,
-  receiver: PadEntry,
+  receiver: PadEntry?,
+  receivers: List<ReceiverEntry>?,
   traces: List<TraceEntry> = [],
   vias: List<ViaEntry> = [],
 }
 
+SignalEntry is Json { null_is_none = false }
+
 data PadEntry { layer: Name, at: [Offset; 2] }
+data ReceiverEntry { name: Name, layer: Name, at: [Offset; 2] }
 data TraceEntry { layer: Name, from: [Offset; 2], to: [Offset; 2] }
 data ViaEntry { at: [Offset; 2], from: Name, to: Name }
 
@@ -126,15 +130,36 @@ fn read_group(entry: GroupEntry, layers: [Layer]) -> Group {
     fail Invalid { message: "signal {signal.name}: {e.message}" }
   })
 
+  if 0 < entry.signals.count(signal => signal.receiver is none) < signals.size {
+    fail Invalid { message: "group {entry.name} mixes receiver and receivers" }
+  }
+
+  if signals.size > 1 { refuse_unshared_receivers(signals) }
   Group { name: entry.name, tolerance: entry.tolerance_ps, signals }
+}
+
+// A misspelled receiver would be compared with nothing, and so would always pass.
+fn refuse_unshared_receivers(signals: [Signal]) {
+  var counts = Map<Name?, Int>()
+  for signal in signals {
+    for receiver in signal.receivers { counts.increment(receiver.name) }
+  }
+
+  for signal in signals {
+    for receiver in signal.receivers {
+      if receiver.name is some(name) and counts[receiver.name] == 1 {
+        fail Invalid {
+          message: "signal {signal.name}: no other signal in its group has a receiver named {name}",
+        }
+      }
+    }
+  }
 }
 
 fn read_signal(entry: SignalEntry, layers: [Layer]) -> Signal {
   sender = point_on(layers, entry.sender.layer, entry.sender.at)
-  receiver = point_on(layers, entry.receiver.layer, entry.receiver.at)
-  if sender == receiver {
-    fail Invalid { message: "the sender and receiver are at one place" }
-  }
+  receivers = read_receivers(entry, layers)
+  refuse_shared_places(sender, receivers)
 
   var segments = List<Segment>()
   for trace in entry.traces {
@@ -151,7 +176,33 @@ fn read_signal(entry: SignalEntry, layers: [Layer]) -> Signal {
     segments.push(Segment { from, to: point_on(layers, via.to, via.at) })
   }
 
-  Signal { name: entry.name, sender, receivers: [Receiver { name: none, at: receiver }], segments }
+  Signal { name: entry.name, sender, receivers, segments }
+}
+
+fn read_receivers(entry: SignalEntry, layers: [Layer]) -> List<Receiver> {
+  if entry.receiver is some(pad) {
+    if entry.receivers is not none {
+      fail Invalid { message: "it has both receiver and receivers" }
+    }
+
+    return [Receiver { name: none, at: point_on(layers, pad.layer, pad.at) }]
+  }
+
+  pads = entry.receivers else fail Invalid { message: "it has neither receiver nor receivers" }
+  if pads.is_empty() { fail Invalid { message: "its list of receivers is empty" } }
+  refuse_repeats("receivers", pads.map(pad => pad.name))
+  pads.map(pad => Receiver { name: pad.name, at: point_on(layers, pad.layer, pad.at) })
+}
+
+fn refuse_shared_places(sender: Point, receivers: [Receiver]) {
+  var pads = Map<Point, Text>()
+  pads[sender] = "the sender"
+  for receiver in receivers {
+    label: Text = if receiver.name is some(name) { "receiver {name}" } else { "receiver" }
+    if pads.put(receiver.at, label) is some(other) {
+      fail Invalid { message: "{other} and {label} are at one place" }
+    }
+  }
 }
 
 fn point_on(layers: [Layer], layer: Str, at: [Offset; 2]) -> Point {

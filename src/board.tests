@@ -63,6 +63,61 @@ test "copper has to be somewhere that makes sense" {
     == "signal A: the sender and receiver are at one place"
 }
 
+const u1 = `{"name": "U1", "layer": "top", "at": [1, 0]}`
+const u2 = `{"name": "U2", "layer": "bottom", "at": [1, 0]}`
+const single = `, "receiver": {"layer": "top", "at": [1, 0]}`
+
+fn listing(receivers: Str) -> Text { `, "receivers": [` + receivers + "]" }
+
+// The signals are named S0, S1 and so on, and each has one of `fields` after its sender.
+fn bus_with(fields: [Text]) -> Text {
+  signals = List.filled_by(fields.size, i => {
+    `{"name": "S` + "{i}" + `", "sender": {"layer": "top", "at": [0, 0]}` + fields[i] + "}"
+  })
+
+  board_with(
+    `{"name": "bus", "tolerance_mm": 0, "tolerance_ps": 0, "signals": [` + signals.join(", ") + "]}"
+  )
+}
+
+test "receivers keep their names and their order" {
+  expect Board.read(bus_with([listing("{u2}, {u1}")])).groups[0].signals[0].receivers == [
+    Receiver { name: "U2", at: Point { x: 1_000_000, y: 0, depth: 1_600_000 } },
+    Receiver { name: "U1", at: Point { x: 1_000_000, y: 0, depth: 0 } },
+  ]
+}
+
+test "a signal's receivers have one form, and their own names and places" {
+  (fields, message): (Text, Text) = each(
+    (single + listing(u1), "it has both receiver and receivers"),
+    (single + listing(""), "it has both receiver and receivers"),
+    ("", "it has neither receiver nor receivers"),
+    (listing(""), "its list of receivers is empty"),
+    (listing("{u1}, {u2.replace("U2", "U1")}"), "two receivers are named U1"),
+    (
+      listing("{u1}, {u2.replace("bottom", "top")}"),
+      "receiver U1 and receiver U2 are at one place",
+    ),
+    (listing(u1.replace("[1, 0]", "[0, 0]")), "the sender and receiver U1 are at one place"),
+    (listing(u1.replace("top", "side")), "there's no layer named side"),
+  )
+
+  expect refusal(bus_with([listing(u1), fields])) == "signal S1: {message}"
+}
+
+test "a null isn't taken for a form that's left out" {
+  expect refusal(bus_with([single + `, "receivers": null`])).contains("signals[0].receivers")
+  expect refusal(bus_with([listing(u1) + `, "receiver": null`])).contains("signals[0].receiver")
+}
+
+test "a group has one form, and no receiver that only one of its signals has" {
+  expect refusal(bus_with([listing(u1), single])) == "group bus mixes receiver and receivers"
+  expect refusal(bus_with([single, listing(u1)])) == "group bus mixes receiver and receivers"
+  expect refusal(bus_with([listing(u1), listing("{u1}, {u2}")]))
+    == "signal S1: no other signal in its group has a receiver named U2"
+  expect refusal(bus_with([listing(u1), listing(u2), listing("{u1}, {u2}")])) == "accepted"
+}
+
 test "a misspelled field or a number that doesn't fit is refused with its place" {
   expect refusal_after("vias", "via").contains("line 6: via isn't allowed here")
   expect refusal_after(`"at": [0, 0]`, `"at": [1000.1, 0]`).contains("sender.at[0]")

@@ -1,12 +1,14 @@
 // Gathers what the two checks say about a board. The report and the exit code come from this alone.
-import ./board { Board, GivenDelay, Group }
+import ./board { Board, GivenDelay, Group, Name }
 import ./delays { Delays }
 import ./matching { Verdict, check_group, is_matched }
 import ./old_checker { CopperTotal }
 import ./report
 
 // What the two checks say about one signal.
-pub data Row { name: Text, verdict: Verdict, copper: CopperTotal }
+pub data Row { name: Text, receivers: List<Name?>, verdict: Verdict, copper: CopperTotal }
+
+pub fn Row.names_its_receivers(self) -> Bool { @receivers.any(name => name is not none) }
 
 // This holds no segments, so the report can't depend on how they were listed.
 pub data GroupFindings { name: Text, tolerance: GivenDelay, rows: List<Row> }
@@ -53,6 +55,7 @@ pub spec fn are_findings_for(
     and found.rows.size == group.signals.size == verdicts.size
     and every i, row in found.rows {
       row.name == group.signals[i].name
+        and row.receivers == group.signals[i].receivers.map(receiver => receiver.name)
         and row.verdict == verdicts[i]
         and copper.get(row.name) == row.copper
     }
@@ -70,7 +73,8 @@ fn findings_for(
   var rows = List<Row>()
   for i, signal in group.signals {
     total = copper.get(signal.name) else panic("every signal has a total")
-    rows.push(Row { name: signal.name, verdict: verdicts[i], copper: total })
+    receivers = signal.receivers.map(receiver => receiver.name)
+    rows.push(Row { name: signal.name, receivers, verdict: verdicts[i], copper: total })
   }
 
   GroupFindings { name: group.name, tolerance: group.tolerance, rows }

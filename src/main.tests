@@ -68,6 +68,28 @@ test "a mistake in a file exits with 2, and prints no report" with scenarios {
     == refusal("delays: signal DQS_P: there's no delay for the passage between top and inner")
 }
 
+const receiver_cases = embed "../test/receivers/"
+
+fn case_file(name: Str) -> Text {
+  (_, bytes) = receiver_cases.first_where(file => file.0 == name) else panic("there's no such file")
+  bytes.utf8_lossy()
+}
+
+fn check_case(name: Str) -> CommandResult {
+  check(case_file("{name}.json"), case_file("delays.json"))
+}
+
+test "signals are matched at each of their receivers" with scenarios {
+  (name, exit_code): (Str, u8) = each(("two_clocks", 0), ("broken", 1))
+  expect check_case(name) == CommandResult { exit_code, stdout: case_file("{name}.out") }
+}
+
+test "a misspelled receiver or a mixed group exits with 2" with scenarios {
+  expect check_case("misspelled")
+    == refusal("board: signal A1: no other signal in its group has a receiver named U22")
+  expect check_case("mixed") == refusal("board: group address mixes receiver and receivers")
+}
+
 test "a missing file or argument exits with 2" with scenarios {
   scenarios.run(main, autostart: false, () => {
     expect run_command("x y") == refusal("x: no such file or folder")

@@ -25,7 +25,9 @@ fn group_text(group: GroupFindings, layers: [Layer], delays: Delays) -> Text {
   for row in rows {
     match row.verdict {
       :faulty(fault) => lines.push("  {row.name} is {describe_fault(fault, layers)}")
-      :timed(standings) => for standing in standings.filter(one => one.is_early) {
+      :timed(standings) => for standing in standings.filter(
+        one => one.is_early and not row.names_its_receivers()
+      ) {
         choices = depths_visited(standing.timing.route).map(depth => {
           extra = extra_length(standing.lead, exactly(tolerance), delays.rate_at(depth))
           "{describe_length(extra)} on {name_at(layers, depth)}"
@@ -59,22 +61,31 @@ fn pass_list(title: Str, rows: [Row], by_copper: Bool, by_timing: Bool) -> Text 
   if names.is_empty() { "{title} (0)\n" } else { "{title} ({names.size}): {names.join(", ")}\n" }
 }
 
+// Has a line for each signal and receiver. A group that gives `receiver` has no column for it.
 fn table_of(rows: [Row]) -> Text {
   var cells: List<List<Text>> = [
-    ["signal", "copper mm", "old check", "path mm", "delay ps", "early ps", "timing"],
+    ["signal", "receiver", "copper mm", "old check", "path mm", "delay ps", "early ps", "timing"],
   ]
 
   for row in rows {
     old_word: Text = if row.copper.passes { "pass" } else { "fail" }
-    timing: List<Text> = match row.verdict {
-      :timed(standings) => timing_cells(standings[0])
-      :faulty(fault) => ["-", "-", "-", fault_word(fault)]
-    }
+    for i, receiver in row.receivers {
+      timing: List<Text> = match row.verdict {
+        :timed(standings) => timing_cells(standings[i])
+        :faulty(fault) => ["-", "-", "-", fault_word(fault)]
+      }
 
-    cells.push([row.name, millimeters(row.copper.copper_nm), old_word] + timing)
+      cells.push([row.name, receiver else "", millimeters(row.copper.copper_nm), old_word] + timing)
+    }
   }
 
-  unicode.format_table(cells, [:left, :right, :left, :right, :right, :right, :left])
+  var alignments: List<unicode.Align> = [:left, :left, :right, :left, :right, :right, :right, :left]
+  if not rows.any(row => row.names_its_receivers()) {
+    for edit line in cells { _ = line.remove(1) }
+    _ = alignments.remove(1)
+  }
+
+  unicode.format_table(cells, alignments)
 }
 
 // A lead is rounded up, so that one that fails never looks equal to the tolerance.
