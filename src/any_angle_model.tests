@@ -6,6 +6,7 @@ import ./geometry { Point, Segment }
 import ./route { Route, trace_routes }
 import ./route_model { flood, places_it_stops, touches, without_dead_ends }
 import ./sample_boards { Drawing }
+import ./sections { Section }
 
 // The place at (x / over, y / over), in its lowest terms.
 data Mark { x: Int, y: Int, depth: Int, over: Int }
@@ -104,6 +105,49 @@ fn Zoom.segment(self, segment: Segment) -> Segment {
   Segment { from: @point(mark_at(segment.from)), to: @point(mark_at(segment.to)) }
 }
 
+// Follows each receiver's path, and starts a section wherever the paths that share it change.
+fn sections_along(paths: [List<Piece>], sender: Mark, zoom: Zoom) -> List<Section> {
+  var found = List<Section>()
+  for size in reverse 1..=paths.size {
+    for first, path in paths {
+      own = path.filter(piece => {
+        sharers = paths_with(piece, paths)
+        sharers.size == size and sharers[0] == first
+      })
+
+      if own.is_empty() { continue }
+
+      before = flood(path.filter(piece => not own.has(piece)), sender).keys()
+      start = before.first_where(mark => own.any(piece => touches(piece, mark)))
+        else panic("it's on the path")
+      route = Route { corners: corners_along(own, start).map(mark => zoom.point(mark)) }
+      found.push(Section { receivers: paths_with(own[0], paths), layer: layer_with_most(route) })
+    }
+  }
+
+  found
+}
+
+fn paths_with(piece: Piece, paths: [List<Piece>]) -> List<Size> {
+  var indexes = List<Size>()
+  for i, path in paths {
+    if path.has(piece) { indexes.push(i) }
+  }
+
+  indexes
+}
+
+fn layer_with_most(route: Route) -> geometry.Depth? {
+  traces = route.legs().filter(leg => leg.from.depth == leg.to.depth)
+  var best: geometry.Depth? = none, most = -1
+  for depth in traces.map(leg => leg.from.depth).sorted() {
+    length = traces.filter(leg => leg.from.depth == depth).sum(leg => leg.from.distance_to(leg.to))
+    if length > most { (best, most) = (depth, length) }
+  }
+
+  best
+}
+
 // Checks one drawing, and returns what kind of connection it was.
 fn compare(drawing: Drawing, zoom: Zoom) -> Text {
   (sender, receivers) = (mark_at(drawing.sender), drawing.receivers.map(mark_at))
@@ -140,8 +184,9 @@ fn compare(drawing: Drawing, zoom: Zoom) -> Text {
   } else {
     paths = receivers.map(receiver => without_dead_ends(pieces, [sender, receiver]))
     turns = paths.map(path => corners_along(path, sender))
-    expect connection is :routed(routes)
+    expect connection is :routed(routes, sections)
       and routes == turns.map(corners => Route { corners: corners.map(one => zoom.point(one)) })
+      and sections == sections_along(paths, sender, zoom)
 
     if turns.any(corners => corners.any(one => one.over > 1)) { return "turns between nanometers" }
     if pieces.all(piece => paths.any(path => path.has(piece))) { "bare" } else { "has dead ends" }

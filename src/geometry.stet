@@ -196,6 +196,19 @@ pub fn Spot.at(point: Point) -> Spot {
   Spot { point, x_excess: Fraction {}, y_excess: Fraction {} }
 }
 
+// Says which of two spots on one run is nearer its start. Their points alone can't, on a steep run
+// or within one nanometer.
+pub fn Spot.is_before(self, other: Spot) -> Bool {
+  (x, other_x) = @x_excess.over_common_denominator(other.x_excess)
+  (y, other_y) = @y_excess.over_common_denominator(other.y_excess)
+  (@point.x, x, @point.y, y, @point.depth)
+    < (other.point.x, other_x, other.point.y, other_y, other.point.depth)
+}
+
+fn Fraction.over_common_denominator(self, other: Fraction) -> (i128, i128) {
+  (i128(@numerator) * other.denominator, i128(other.numerator) * @denominator)
+}
+
 // The spot is on the center line of a trace or via with these ends. The claims about copper all
 // come down to this.
 pub spec fn Spot.is_on(self, from: Point, to: Point) -> Bool {

@@ -167,7 +167,7 @@ spec fn is_latest(units: Int, receiver: Name?, arrivals: [Arrival]) -> Bool {
 pub spec fn can_be_timed(signal: Signal, delays: Delays) -> Bool {
   match connection_of(signal) {
     :faulty(_) => true
-    :routed(routes) => every route in routes {
+    :routed(routes, _) => every route in routes {
       delays.cover(route.corners) and delays.total(route.corners) <= Int.max_value()
     }
   }
@@ -176,7 +176,7 @@ pub spec fn can_be_timed(signal: Signal, delays: Delays) -> Bool {
 spec fn is_arrival_of(arrival: Arrival, signal: Signal, delays: Delays) -> Bool {
   match connection_of(signal) {
     :faulty(fault) => arrival == :faulty(fault)
-    :routed(routes) => arrival is :timed(timings)
+    :routed(routes, _) => arrival is :timed(timings)
       and timings.size == routes.size == signal.receivers.size
       and every i, timing in timings {
         timing.receiver == signal.receivers[i].name
@@ -193,7 +193,7 @@ fn arrival_of(signal: Signal, delays: Delays) -> Arrival {
 
   match connection_of(signal) {
     :faulty(fault) => :faulty(fault)
-    :routed(routes) => {
+    :routed(routes, _) => {
       var timings = List<Timing>()
       for i, route in routes {
         delay = delays.along(route) catch e {

@@ -3,6 +3,7 @@ part proofs/wiring, proofs/dead_ends
 
 import ./forest { Forest }
 import ./geometry { Point, Run, Segment, Spot, runs_of }
+import ./sections { Section, sections_of }
 import ./ways { Stop, Way, are_joined, has_loop, is_all_joined, pad }
 
 // Each fault has a place for the designer to look.
@@ -22,7 +23,7 @@ pub fn Route.legs(self) -> List<Segment> {
 pub fn Route.length_nm(self) -> Int { @legs().sum(leg => leg.from.distance_to(leg.to)) }
 
 // A sound connection has a route to each receiver, in the order that they were given.
-pub type Connection = routed(List<Route>) | faulty(Fault)
+pub type Connection = routed(List<Route>, List<Section>) | faulty(Fault)
 
 // Just one of these cases can be true of any copper.
 pub spec fn Connection.is_true_of(self, runs: [Run], sender: Point, receivers: [Point]) -> Bool {
@@ -31,7 +32,7 @@ pub spec fn Connection.is_true_of(self, runs: [Run], sender: Point, receivers: [
     :faulty(:looped(_)) => has_loop(runs)
     :faulty(:gap(_)) => not has_loop(runs) and not is_through
     :faulty(:loose(_)) => not has_loop(runs) and is_through and not is_all_joined(runs, pad(sender))
-    :routed(routes) => not has_loop(runs)
+    :routed(routes, _) => not has_loop(runs)
       and is_through
       and is_all_joined(runs, pad(sender))
       and routes.size == receivers.size
@@ -82,14 +83,14 @@ pub proof fn dead_ends_are_ignored(
 ) {
   require every segment in segments { more.has(segment) }
 
-  claim if trace_routes(sender, receivers, segments) returns :routed(routes)
+  claim if trace_routes(sender, receivers, segments) returns :routed(routes, _)
       and trace_routes(sender, receivers, more) returns connection {
-    (connection is :routed(after) and after == routes)
+    (connection is :routed(after, _) and after == routes)
       or has_loop(runs_of(more))
       or not is_all_joined(runs_of(more), pad(sender))
   }
 
-  if trace_routes(sender, receivers, segments) returns :routed(routes)
+  if trace_routes(sender, receivers, segments) returns :routed(routes, _)
       and trace_routes(sender, receivers, more) returns _ {
     (runs, longer) = (runs_of(segments), runs_of(more))
     prove every i, route in routes { route.is_a_way(longer, sender, receivers[i]) } by {
@@ -107,9 +108,9 @@ pub proof fn other_receivers_are_ignored(
 ) {
   require index < receivers.size
 
-  claim if trace_routes(sender, receivers, segments) returns :routed(routes)
+  claim if trace_routes(sender, receivers, segments) returns :routed(routes, _)
       and trace_routes(sender, [receivers[index]], segments) returns alone {
-    alone is :routed(only) and only == [routes[index]]
+    alone is :routed(only, _) and only == [routes[index]]
   }
 }
 
@@ -154,7 +155,7 @@ fn routes_along(runs: [Run], sender: Point, receivers: [Point]) -> Connection {
     trail_is_the_only_way(wiring, trails[i], pad(sender), pad(receivers[i]))
   }
 
-  :routed(routes)
+  :routed(routes, sections_of(trails, node => wiring.spot_at(node)))
 }
 
 // A graph with no cycles, which links each run to the spots where it meets a pad or another run.
@@ -173,6 +174,8 @@ type Wiring {
   }
 
 fn Wiring.node_count(self) -> Size { @run_count + @spots.size }
+
+fn Wiring.spot_at(self, node: Int) -> Spot { @spots.key_at(node - @run_count) }
 
 // This fails at the first loop, so a dense mesh never has all of its crossings worked out.
 fn Wiring.of(runs: [Run]) -> Wiring {
@@ -329,7 +332,7 @@ fn Wiring.corners_on(self, nodes: [Int]) -> List<Point> {
 
   var corners = List<Point>()
   for node in nodes {
-    if node >= @run_count { corners.push(@spots.key_at(node - @run_count).point) }
+    if node >= @run_count { corners.push(@spot_at(node).point) }
   }
 
   corners

@@ -5,10 +5,12 @@ fn at(x: Coordinate, y: Coordinate, depth: Depth = 0) -> Point { Point { x, y, d
 
 fn path(points: [Point]) -> List<Segment> { Route { corners: copy points }.legs() }
 
-fn through(corners: [Point]) -> Connection { :routed([Route { corners: copy corners }]) }
+fn through(corners: [Point]) -> Connection { :routed([Route { corners: copy corners }], []) }
 
+// Leaves out the sections, which have their own tests.
 fn trace_route(sender: Point, receiver: Point, segments: [Segment]) -> Connection {
-  trace_routes(sender, [receiver], segments)
+  connection = trace_routes(sender, [receiver], segments)
+  if connection is :routed(routes, _) { :routed(routes, []) } else { connection }
 }
 
 // Traces from (0, 0) to (10, 0).
@@ -78,7 +80,7 @@ test "a gap isn't reported at a dead end that happens to be nearer the receiver"
 
 test "a route has no corner at a receiver that it only passes" {
   slanted = path([at(0, 0), at(2, 2), at(2, 2, 9)])
-  expect trace_routes(at(0, 0), [at(2, 2, 9), at(1, 1), at(2, 2, 4)], slanted) is :routed(routes)
+  expect trace_routes(at(0, 0), [at(2, 2, 9), at(1, 1), at(2, 2, 4)], slanted) is :routed(routes, _)
     and routes == [
       Route { corners: [at(0, 0), at(2, 2), at(2, 2, 9)] },
       Route { corners: [at(0, 0), at(1, 1)] },

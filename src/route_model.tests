@@ -88,7 +88,7 @@ fn compare(drawing: Drawing) -> Text {
     "loose"
   } else {
     paths = receivers.map(receiver => without_dead_ends(steps, [sender, receiver]))
-    expect connection is :routed(routes)
+    expect connection is :routed(routes, _)
       and routes == paths.map(path => Route { corners: corners_along(path, sender) })
     "routed"
   }
