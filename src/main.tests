@@ -84,6 +84,11 @@ test "signals are matched at each of their receivers" with scenarios {
   expect check_case(name) == CommandResult { exit_code, stdout: case_file("{name}.out") }
 }
 
+test "advice says which section needs the length, and what would still be early" with scenarios {
+  name = each("short_trunk", "forked_via", "still_early", "no_tolerance")
+  expect check_case(name) == CommandResult { exit_code: 1, stdout: case_file("{name}.out") }
+}
+
 test "a misspelled receiver or a mixed group exits with 2" with scenarios {
   expect check_case("misspelled")
     == refusal("board: signal A1: no other signal in its group has a receiver named U22")

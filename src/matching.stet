@@ -3,21 +3,22 @@ import ./board { Group, Invalid, Name, Signal }
 import ./delays { Delay, Delays, exactly }
 import ./geometry
 import ./route { Connection, Fault, Route, trace_routes }
+import ./sections { Section }
 
 // How a signal gets to one of its receivers.
 pub data Timing { receiver: Name?, route: Route, delay: Delay }
-pub type Arrival = timed(List<Timing>) | faulty(Fault)
+pub type Arrival = timed(List<Timing>, List<Section>) | faulty(Fault)
 
 // `lead` is how long before the group's latest signal at that receiver this one arrives.
 pub data Standing { timing: Timing, lead: Delay, is_early: Bool }
 
 // A sound signal has a standing at each of its receivers, as they're listed.
-pub type Verdict = timed(List<Standing>) | faulty(Fault)
+pub type Verdict = timed(List<Standing>, List<Section>) | faulty(Fault)
 
 pub fn Verdict.passes(self) -> Bool {
-  claim result == (self is :timed(standings) and every one in standings { not one.is_early })
+  claim result == (self is :timed(standings, _) and every one in standings { not one.is_early })
 
-  self is :timed(standings) and not standings.any(standing => standing.is_early)
+  self is :timed(standings, _) and not standings.any(standing => standing.is_early)
 }
 
 pub fn is_matched(verdicts: [Verdict]) -> Bool {
@@ -27,12 +28,12 @@ pub fn is_matched(verdicts: [Verdict]) -> Bool {
 }
 
 spec fn Verdict.standings(self) -> [Standing] {
-  if self is :timed(standings) { standings } else { [] }
+  if self is :timed(standings, _) { standings } else { [] }
 }
 
 spec fn Verdict.arrival(self) -> Arrival {
   match self {
-    :timed(standings) => :timed(standings.map(standing => standing.timing))
+    :timed(standings, sections) => :timed(standings.map(standing => standing.timing), sections)
     :faulty(fault) => :faulty(fault)
   }
 }
@@ -149,7 +150,7 @@ spec fn Standing.is_judged_among(self, arrivals: [Arrival], tolerance: Int) -> B
 }
 
 spec fn Arrival.timings(self) -> [Timing] {
-  if self is :timed(timings) { timings } else { [] }
+  if self is :timed(timings, _) { timings } else { [] }
 }
 
 // Some signal arrives at the receiver at this time, and none after it.
@@ -176,7 +177,8 @@ pub spec fn can_be_timed(signal: Signal, delays: Delays) -> Bool {
 spec fn is_arrival_of(arrival: Arrival, signal: Signal, delays: Delays) -> Bool {
   match connection_of(signal) {
     :faulty(fault) => arrival == :faulty(fault)
-    :routed(routes, _) => arrival is :timed(timings)
+    :routed(routes, sections) => arrival is :timed(timings, own_sections)
+      and own_sections == sections
       and timings.size == routes.size == signal.receivers.size
       and every i, timing in timings {
         timing.receiver == signal.receivers[i].name
@@ -193,7 +195,7 @@ fn arrival_of(signal: Signal, delays: Delays) -> Arrival {
 
   match connection_of(signal) {
     :faulty(fault) => :faulty(fault)
-    :routed(routes, _) => {
+    :routed(routes, sections) => {
       var timings = List<Timing>()
       for i, route in routes {
         delay = delays.along(route) catch e {
@@ -203,7 +205,7 @@ fn arrival_of(signal: Signal, delays: Delays) -> Arrival {
         timings.push(Timing { receiver: signal.receivers[i].name, route, delay })
       }
 
-      :timed(timings)
+      :timed(timings, sections)
     }
   }
 }
@@ -233,7 +235,7 @@ fn latest_delays(arrivals: [Arrival]) -> Map<Name?, Delay> {
 
   var latest = Map<Name?, Delay>()
   for arrival in arrivals {
-    :timed(timings) = arrival else continue
+    :timed(timings, _) = arrival else continue
     for timing in timings {
       edit so_far = latest.get_or_insert(timing.receiver, 0)
       so_far = max(so_far, timing.delay)
@@ -246,9 +248,13 @@ fn latest_delays(arrivals: [Arrival]) -> Map<Name?, Delay> {
 fn verdict_on(arrival: Arrival, latest: Map<Name?, Delay>, tolerance: Delay) -> Verdict {
   match arrival {
     :faulty(fault) => :faulty(fault)
-    :timed(timings) => :timed(timings.map(timing => {
-      lead = latest[timing.receiver] - timing.delay
-      Standing { timing, lead, is_early: lead > tolerance }
-    }))
+    :timed(timings, sections) => {
+      standings = timings.map(timing => {
+        lead = latest[timing.receiver] - timing.delay
+        Standing { timing, lead, is_early: lead > tolerance }
+      })
+
+      :timed(standings, sections)
+    }
   }
 }

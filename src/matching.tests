@@ -4,7 +4,7 @@ fn at(receiver: Name?, delay: Delay) -> Timing {
   Timing { receiver, route: Route { corners: [] }, delay }
 }
 
-fn reaching(timings: List<Timing>) -> Arrival { :timed(timings) }
+fn reaching(timings: List<Timing>) -> Arrival { :timed(timings, []) }
 
 fn after(delay: Delay) -> Arrival { reaching([at(none, delay)]) }
 
@@ -21,7 +21,7 @@ test "a lead of exactly the tolerance passes, and the least bit more doesn't" {
 
 test "signals are compared with the latest, and not with their neighbors" {
   verdicts = judge([after(10), after(12), after(14)], 3)
-  expect verdicts[0] is :timed([only]) and only.is_early and only.lead == 4
+  expect verdicts[0] is :timed([only], _) and only.is_early and only.lead == 4
   expect verdicts[1].passes() and not is_matched(verdicts)
 }
 

@@ -1,8 +1,8 @@
 // Words the results for the designer.
 import decimal
 import unicode
-import ./advice { ExtraLength, extra_length }
-import ./board { Layer, name_at }
+import ./advice { ExtraLength, Plan, extra_length, plan_for }
+import ./board { Layer, Name, name_at }
 import ./delays { Delay, Delays, exactly }
 import ./findings { Row, GroupFindings }
 import ./geometry { Depth, Millimeters, Point }
@@ -23,22 +23,48 @@ fn group_text(group: GroupFindings, layers: [Layer], delays: Delays) -> Text {
   for line in table_of(rows).lines() { lines.push("  {line}") }
 
   for row in rows {
-    match row.verdict {
-      :faulty(fault) => lines.push("  {row.name} is {describe_fault(fault, layers)}")
-      :timed(standings) => for standing in standings.filter(
-        one => one.is_early and not row.names_its_receivers()
-      ) {
-        choices = depths_visited(standing.timing.route).map(depth => {
-          extra = extra_length(standing.lead, exactly(tolerance), delays.rate_at(depth))
-          "{describe_length(extra)} on {name_at(layers, depth)}"
-        })
-
-        lines.push("  {row.name} needs another {choices.join(", or ")}")
-      }
+    for remedy in remedies(row, exactly(tolerance), layers, delays) {
+      lines.push("  {row.name} {remedy}")
     }
   }
 
   lines.join("\n") + "\n"
+}
+
+// Each of these follows the signal's name.
+fn remedies(row: Row, tolerance: Delay, layers: [Layer], delays: Delays) -> List<Text> {
+  if row.verdict.passes() { return [] }
+
+  match row.verdict {
+    :faulty(fault) => ["is {describe_fault(fault, layers)}"]
+    :timed(standings, sections) if row.names_its_receivers() => {
+      plan = plan_for(standings.map(standing => standing.lead), sections, tolerance, delays)
+      describe_plan(plan, row.receivers.filter_map(name => name), layers)
+    }
+    :timed(standings, _) => {
+      choices = depths_visited(standings[0].timing.route).map(depth => {
+        extra = extra_length(standings[0].lead, tolerance, delays.rate_at(depth))
+        "{describe_length(extra)} on {name_at(layers, depth)}"
+      })
+
+      ["needs another {choices.join(", or ")}"]
+    }
+  }
+}
+
+fn describe_plan(plan: Plan, receivers: [Name], layers: [Layer]) -> List<Text> {
+  var lines: List<Text> = plan.additions.map(addition => {
+    length = "{decimal.text(addition.micrometers, 3)} mm on {name_at(layers, addition.layer)}"
+    "needs another {length}, in the section for {addition.receivers.map(i => receivers[i]).join(", ")}"
+  })
+
+  for i, lead in plan.still_early {
+    lines.push(
+      "would still be {picoseconds(lead else continue, :ceiling)} ps early at {receivers[i]}"
+    )
+  }
+
+  lines
 }
 
 // Sets the older checker's pass list beside this one's.
@@ -71,7 +97,7 @@ fn table_of(rows: [Row]) -> Text {
     old_word: Text = if row.copper.passes { "pass" } else { "fail" }
     for i, receiver in row.receivers {
       timing: List<Text> = match row.verdict {
-        :timed(standings) => timing_cells(standings[i])
+        :timed(standings, _) => timing_cells(standings[i])
         :faulty(fault) => ["-", "-", "-", fault_word(fault)]
       }
 
