@@ -3,9 +3,10 @@ import random { Rng }
 import sim
 import server/scenarios { CommandResult, run_command, write_file }
 import ./any_angle_model
+import ./fly_by_model { FlyBy, generated_fly_bys }
 import ./geometry { Millimeters, Point, Segment }
 import ./old_checker { CopperTotal, OldChecker }
-import ./sample_boards { Drawing, Plane, SampleGroup, board_file, straight }
+import ./sample_boards { Drawing, Plane, SampleGroup, board_file, straight, thousandths }
 import ./route
 
 const memory: Str = embed "../boards/memory.json"
@@ -230,6 +231,35 @@ test "the whole result ignores the order and direction of traces and vias" (seed
   expect check(board_file(relisted)) == outcome
 }
 
+// Each drawing's receivers are named U0, U1 and so on. The last two signals have all of those.
+fn generated_bus(edit rng: Rng) -> SampleGroup {
+  group = generated_group(edit rng)
+  line = Drawing {
+    ..straight(4),
+    receivers: List.filled_by(4, i => Point { x: (i + 1) * 1_000_000, y: 0, depth: 0 }),
+  }
+
+  signals = (group.signals + [line, line]).map(drawing => {
+    pads = Set.of(drawing.receivers).keys().filter(pad => pad != drawing.sender)
+    Drawing { ..drawing, receivers: pads, names: List.filled_by(pads.size, i => "U{i}") }
+  })
+
+  SampleGroup { ..group, signals }
+}
+
+test "order and direction are ignored with several receivers too" (seed: u64) with scenarios {
+  var rng = random.new(seed)
+  group = generated_bus(edit rng)
+  relisted = SampleGroup {
+    ..group,
+    signals: group.signals.map(signal => signal.relisted(edit rng)),
+  }
+
+  outcome = check(board_file([group]))
+  expect outcome.stderr == "" and outcome.stdout.contains("U3")
+  expect check(board_file([relisted])) == outcome
+}
+
 // A micrometer takes 0.0059 ps, so no whole number of them makes up half a micrometer's lead.
 test "a length that would make the signal the late one isn't advised" with scenarios {
   group = SampleGroup { tolerance_ps: 0, signals: [straight(9), straight(10.0005)] }
@@ -282,8 +312,6 @@ fn Hop.advice(self, plane: Plane, latest: Int, tolerance: Int) -> Text {
   "{length} on {plane.name}"
 }
 
-fn thousandths(n: Int) -> Text { "{n / 1000}.{(n % 1000).zero_pad(3)}" }
-
 // Adds the group's lines with single spaces, and each name to one of the four pass lists. Returns
 // true if it's matched.
 fn model_group(
@@ -324,6 +352,10 @@ fn model_group(
   is_matched
 }
 
+fn single_spaced(outcome: CommandResult) -> List<Text> {
+  outcome.stdout.lines().map(line => line.words().list().join(" "))
+}
+
 fn generated_hop(edit rng: Rng) -> Hop {
   Hop {
     on_top: 5000 + rng.below(600),
@@ -359,6 +391,59 @@ test "the report and the exit code agree with a plain model" (seed: u64) with sc
   }
 
   outcome = check(board_file(groups))
-  expect outcome.stdout.lines().map(line => line.words().list().join(" ")) == lines
+  expect single_spaced(outcome) == lines
   expect outcome.exit_code == if all_matched { 0 } else { 1 }
+}
+
+fn check_fly_bys(signals: [FlyBy], tolerance_fs: Int) -> CommandResult {
+  tolerance_ps = board.Picoseconds.units(tolerance_fs)
+  check(board_file([SampleGroup { tolerance_ps, signals: signals.map(one => one.drawing()) }]))
+}
+
+const fly_by_tolerances_fs = [0, 6, 295, 590, 1500]
+
+test "the table and the advice for several receivers agree with a plain model" (seed: u64)
+    with scenarios {
+  var rng = random.new(seed), rows = List<Text>(), advice = List<Text>()
+  group = generated_fly_bys(edit rng)
+  tolerance_fs = fly_by_tolerances_fs[rng.below(5)]
+  tolerance = tolerance_fs * 1000
+  for i, signal in group {
+    rows.append(signal.rows(group, tolerance).map(row => "g0s{i} {row}"))
+    advice.append(signal.advised(group, tolerance).0.map(line => "g0s{i} {line}"))
+  }
+
+  outcome = check_fly_bys(group, tolerance_fs)
+  lines = single_spaced(outcome)
+  expect lines[2..lines.size - 5] == rows + advice
+  expect outcome.exit_code == if group.all(one => one.passes(group, tolerance)) { 0 } else { 1 }
+}
+
+// The lengthened signals are checked beside the old ones, so each is measured from the old latest.
+test "following all the advice makes nothing late, and leaves early just what it said" (seed: u64)
+    with scenarios {
+  var rng = random.new(seed)
+  group = generated_fly_bys(edit rng)
+  tolerance_fs = fly_by_tolerances_fs[rng.below(5)]
+  lengthened = group.map(signal => signal.advised(group, tolerance_fs * 1000).1)
+  before = single_spaced(check_fly_bys(group, tolerance_fs))
+  after = single_spaced(check_fly_bys(group + lengthened, tolerance_fs))
+
+  for i, signal in group {
+    for chip in signal.chips() {
+      expect timing_in(after, "g0s{i} {chip} ") == timing_in(before, "g0s{i} {chip} ")
+
+      (lead, word) = timing_in(after, "g0s{group.size + i} {chip} ")
+      said = before.filter(line => line.starts_with("g0s{i} would") and line.ends_with(chip))
+      expect said.join("")
+        == if word == "pass" { "" } else { "g0s{i} would still be {lead} ps early at {chip}" }
+    }
+  }
+}
+
+// The last two cells of the row that starts this way.
+fn timing_in(lines: [Text], start: Str) -> (Text, Text) {
+  row = lines.first_where(line => line.starts_with(start)) else panic("there's no such row")
+  cells = row.words().list()
+  (cells[6], cells[7])
 }

@@ -71,7 +71,7 @@ fn corners_along(take steps: List<Step>, sender: Point) -> List<Point> {
 
 // Checks one drawing, and returns what kind of connection it was.
 fn compare(drawing: Drawing) -> Text {
-  Drawing { sender, receivers, segments } = drawing
+  Drawing { sender, receivers, segments, .. } = drawing
   steps = steps_of(segments)
   loops = without_dead_ends(steps, [])
   reached = flood(steps, sender)
@@ -163,7 +163,7 @@ test "a nick anywhere in a sound route is reported at the nick" (seed: u64) {
   var rng = random.new(seed), drawing = draw(edit rng)
   while compare(drawing) != "routed" { drawing = draw(edit rng) }
 
-  Drawing { sender, receivers, segments } = drawing
+  Drawing { sender, receivers, segments, .. } = drawing
   steps = steps_of(segments)
   for nicked in without_dead_ends(steps, [sender] + receivers) {
     others = steps.filter(step => step != nicked)

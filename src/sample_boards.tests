@@ -10,7 +10,14 @@ pub table Plane | depth: geometry.Depth {
   bottom        | 1_600_000
 }
 
-pub data Drawing { sender: Point, receivers: List<Point>, segments: List<Segment> }
+// Without `names`, the file gives just the first receiver, as `receiver`.
+pub data Drawing {
+  sender: Point,
+  receivers: List<Point>,
+  names: List<Text> = [],
+  segments: List<Segment>,
+}
+
 pub data SampleGroup { tolerance_ps: board.Picoseconds, signals: List<Drawing> }
 
 // One trace on the top layer, where a millimeter takes 5.9 ps.
@@ -39,9 +46,19 @@ fn signal_entry(name: Str, drawing: Drawing) -> Text {
   traces = drawing.segments.filter(piece => piece.from.depth == piece.to.depth).map(trace_entry)
   vias = drawing.segments.filter(piece => piece.from.depth != piece.to.depth).map(via_entry)
   """
-    \{"name": "{name}", "sender": {pad(drawing.sender)}, "receiver": {pad(drawing.receivers[0])},
+    \{"name": "{name}", "sender": \{{pad(drawing.sender)}}, {receivers_field(drawing)},
     "traces": [{traces.join(", ")}], "vias": [{vias.join(", ")}]}
     """
+}
+
+fn receivers_field(drawing: Drawing) -> Text {
+  if drawing.names.is_empty() { return "\"receiver\": \{{pad(drawing.receivers[0])}}" }
+
+  entries = List.filled_by(drawing.names.size, i => {
+    "\{\"name\": \"{drawing.names[i]}\", {pad(drawing.receivers[i])}}"
+  })
+
+  "\"receivers\": [{entries.join(", ")}]"
 }
 
 fn trace_entry(trace: Segment) -> Text {
@@ -52,7 +69,7 @@ fn via_entry(via: Segment) -> Text {
   "\{\"at\": {place(via.from)}, \"from\": {layer(via.from)}, \"to\": {layer(via.to)}}"
 }
 
-fn pad(point: Point) -> Text { "\{\"layer\": {layer(point)}, \"at\": {place(point)}}" }
+fn pad(point: Point) -> Text { "\"layer\": {layer(point)}, \"at\": {place(point)}" }
 
 fn place(point: Point) -> Text {
   "[{Millimeters.units(point.x)}, {Millimeters.units(point.y)}]"
@@ -72,3 +89,5 @@ pub fn Drawing.relisted(self, edit rng: Rng) -> Drawing {
   rng.shuffle(edit segments)
   Drawing { ..self, segments }
 }
+
+pub fn thousandths(n: Int) -> Text { "{n / 1000}.{(n % 1000).zero_pad(3)}" }

@@ -1,0 +1,184 @@
+// A plain model of the report on signals that visit several chips. Its sections come from how each
+// signal was made, and it finds their lengths by adding a micrometer at a time.
+import random { Rng }
+import ./geometry { Point }
+import ./route { Route }
+import ./sample_boards { Drawing, Plane, thousandths }
+
+// The way from one chip's branch to the next's: along the top, and then along `plane` and back up.
+// The chip is at the end of a stub, or right on the line. Lengths are in micrometers.
+data Visit { chip: Text, on_top: Int, plane: Plane, below: Int, stub: Int }
+
+// `listed` has each visit's index, in the order that the file gives their chips.
+pub data FlyBy { visits: List<Visit>, listed: List<Int> }
+
+pub fn FlyBy.drawing(self) -> Drawing {
+  sender = Point { x: 0, y: 0, depth: 0 }
+  var here = sender, pads = List<Point>(), segments = List<geometry.Segment>()
+  for visit in @visits {
+    down = Point { ..here, x: here.x + visit.on_top * 1000 }
+    up = Point { ..down, x: down.x + visit.below * 1000 }
+    pad = Point { ..up, y: visit.stub * 1000 }
+    depth = visit.plane.depth
+    segments.append(
+      Route {
+        corners: [here, down, Point { ..down, depth }, Point { ..up, depth }, up, pad],
+      }.legs()
+    )
+    pads.push(pad)
+    here = up
+  }
+
+  Drawing { sender, receivers: @listed.map(i => pads[i]), names: @chips(), segments }
+}
+
+pub fn FlyBy.chips(self) -> List<Text> { @listed.map(i => @visits[i].chip) }
+
+fn FlyBy.path(self, index: Int) -> Int {
+  @visits[..=index].sum(one => one.on_top + 2 * one.plane.depth / 1000 + one.below)
+    + @visits[index].stub
+}
+
+// In millionths of a picosecond, by the figures in boards/delays.json.
+fn FlyBy.delay(self, index: Int) -> Int {
+  @visits[index].stub * 5900 + @visits[..=index].sum(
+    one => one.on_top * 5900 + match one.plane {
+      :top => one.below * 5900
+      :inner => 2 * 1_500_000 + one.below * 6900
+      :bottom => 2 * 11_500_000 + one.below * 5900
+    }
+  )
+}
+
+fn FlyBy.lead(self, index: Int, group: [FlyBy]) -> Int {
+  var latest = 0
+  for other in group {
+    at = other.visits.find_where(visit => visit.chip == @visits[index].chip) else continue
+    latest = max(latest, other.delay(at))
+  }
+
+  latest - @delay(index)
+}
+
+// A section is the way to a visit's branch, or its stub. The last stub doesn't branch.
+data Part { visit: Int, is_stub: Bool, leads_to: List<Int> }
+
+fn FlyBy.parts(self) -> List<Part> {
+  var parts = List<Part>()
+  for visit, one in @visits {
+    parts.push(Part { visit, is_stub: false, leads_to: @listed.filter(i => i >= visit) })
+    if one.stub > 0 and visit < @visits.size - 1 {
+      parts.push(Part { visit, is_stub: true, leads_to: [visit] })
+    }
+  }
+
+  parts.sorted_by(
+    part => (-part.leads_to.size, @listed.find(part.leads_to[0]) else panic("it's listed"))
+  )
+}
+
+fn FlyBy.plane_of(self, part: Part) -> Plane {
+  visit = @visits[part.visit]
+  on_top = visit.on_top + if part.visit == @visits.size - 1 { visit.stub } else { 0 }
+  if part.is_stub or on_top >= visit.below { :top } else { visit.plane }
+}
+
+fn FlyBy.lengthened(self, part: Part, plane: Plane, added: Int) -> FlyBy {
+  var longer = self
+  edit visit = longer.visits[part.visit]
+  if part.is_stub {
+    visit.stub += added
+  } else if plane == :top {
+    visit.on_top += added
+  } else {
+    visit.below += added
+  }
+
+  longer
+}
+
+// Returns the advice, without the signal's name, and the signal once that has been followed.
+pub fn FlyBy.advised(self, group: [FlyBy], tolerance: Int) -> (List<Text>, FlyBy) {
+  var lines = List<Text>(), now = self
+  for part in @parts() {
+    plane = @plane_of(part)
+    var added = 0, longer = now
+    loop {
+      next = longer.lengthened(part, plane, 1)
+      if part.leads_to.any(i => next.lead(i, group) < 0) { break }
+      (added, longer) = (added + 1, next)
+    }
+
+    early = part.leads_to.filter(i => now.lead(i, group) > tolerance)
+    if added > 0
+        and (early == part.leads_to or early.any(i => longer.lead(i, group) <= tolerance)) {
+      chips = part.leads_to.map(i => @visits[i].chip).join(", ")
+      lines.push(
+        "needs another {thousandths(added)} mm on {plane.name}, in the section for {chips}"
+      )
+      now = longer
+    }
+  }
+
+  for i in @listed.filter(one => now.lead(one, group) > tolerance) {
+    lines.push(
+      "would still be {thousandths((now.lead(i, group) + 999) / 1000)} ps early at {@visits[i].chip}"
+    )
+  }
+
+  (lines, now)
+}
+
+fn FlyBy.copper(self) -> Int {
+  last = @visits.size - 1
+  @path(last) + @visits[..last].sum(visit => visit.stub)
+}
+
+pub fn FlyBy.passes(self, group: [FlyBy], tolerance: Int) -> Bool {
+  @listed.all(i => @lead(i, group) <= tolerance)
+}
+
+// The signal's rows of the table, with single spaces and without its name.
+pub fn FlyBy.rows(self, group: [FlyBy], tolerance: Int) -> List<Text> {
+  old_word = if group.all(other => other.copper() - @copper() <= 500) { "pass" } else { "fail" }
+  @listed.map(i => {
+    lead = @lead(i, group)
+    figures = [@path(i), (@delay(i) + 500) / 1000, (lead + 999) / 1000].map(thousandths).join(" ")
+    new_word = if lead <= tolerance { "pass" } else { "EARLY" }
+    "{@visits[i].chip} {thousandths(@copper())} {old_word} {figures} {new_word}"
+  })
+}
+
+// The signals are near copies of one line. Any after the first two may stop short of the last
+// chips.
+pub fn generated_fly_bys(edit rng: Rng) -> List<FlyBy> {
+  planes = List.filled_by(1 + rng.below(4), _ => Plane.all[rng.below(3)])
+  List.filled_by(2 + rng.below(3), signal => {
+    count = if signal < 2 { planes.size } else { 1 + rng.below(planes.size) }
+    visits = List.filled_by(count, i => Visit {
+      chip: "U{i}",
+      on_top: 100 + 50 * rng.below(6),
+      plane: planes[i],
+      below: 100 + 50 * rng.below(6),
+      stub: rng.below(2) * rng.below(200),
+    })
+
+    var listed = List.filled_by(count, i => i)
+    rng.shuffle(edit listed)
+    FlyBy { visits, listed }
+  })
+}
+
+test "the generated signals get plenty of each kind of advice" {
+  var rng = random.new(1), advice = List<Text>()
+  for _ in 0..400 {
+    group = generated_fly_bys(edit rng)
+    advice.append(group.map(signal => signal.advised(group, 590_000).0.join("\n")))
+  }
+
+  expect advice.count(lines => lines.is_empty()) >= 50
+  expect advice.count(lines => lines.count("needs") > 1) >= 50
+  for words in ["on top", "on inner", "on bottom", "would still be"] {
+    expect advice.count(lines => lines.contains(words)) >= 50
+  }
+}
