@@ -12,10 +12,12 @@ import ./route
 const memory: Str = embed "../boards/memory.json"
 const faults: Str = embed "../boards/faults.json"
 const matched: Str = embed "../boards/matched.json"
+const address: Str = embed "../boards/address.json"
 const sample_delays: Str = embed "../boards/delays.json"
 
 const memory_report: Str = embed "../test/memory.out"
 const faults_report: Str = embed "../test/faults.out"
+const address_report: Str = embed "../test/address.out"
 const matched_report: Str = embed "../test/matched.out"
 
 fn check(board_json: Str, delays_json: Str = sample_delays) -> CommandResult {
@@ -39,6 +41,10 @@ test "dead ends and slow layers are found, with the length to add" with scenario
 
 test "broken and looped connections are reported" with scenarios {
   expect check(faults) == CommandResult { exit_code: 1, stdout: faults_report }
+}
+
+test "a line that's short before its first chip is told so once" with scenarios {
+  expect check(address) == CommandResult { exit_code: 1, stdout: address_report }
 }
 
 // DQ1 is advised to add 5.492 to 6.000 mm. This moves its receiver and the end of its trace.

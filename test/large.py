@@ -92,3 +92,36 @@ lines = range(0, 100_000, 10)
 mesh = [((0, n), (100_000, n)) for n in lines] + [((n, 0), (n, 100_000)) for n in lines]
 code, report = run("100 million crossings", [[signal("mesh", (0, 0), (10, 10), mesh)]])
 assert code == 1 and "mesh is looped" in report
+
+
+def with_receivers(each, places):
+    """Gives the signal receivers U0, U1 and so on, in place of its one."""
+    del each["receiver"]
+    each["receivers"] = [
+        {"name": f"U{i}", "layer": "top", "at": [x / 1000, y / 1000]} for i, (x, y) in enumerate(places)
+    ]
+    return each
+
+
+# The second signal is 0.1 mm short before its first receiver, and so at all the others.
+def meander_past_chips(name, start):
+    each = serpentine(name, 10_000, 980, True)
+    each["sender"]["at"] = [start / 1000, 0]
+    return with_receivers(each, [(700, 20 * turn) for turn in range(0, 10_000, 50)])
+
+
+code, report = run("200 receivers on 30,000 segments", [[meander_past_chips("a", 0), meander_past_chips("b", 100)]])
+chips = ", ".join(f"U{i}" for i in range(200))
+assert code == 1 and f"b needs another 0.100 mm on top, in the section for {chips}\n" in report
+assert report.count("needs") == 1 and report.count("EARLY") == 200 and "would still be" not in report
+
+
+# The second signal gains a micrometer between each receiver and the next.
+def line_of_chips(name, pitch):
+    each = signal(name, (0, 0), (0, 0), [((0, 0), (2000 * pitch, 0))])
+    return with_receivers(each, [(i * pitch, 0) for i in range(1, 2001)])
+
+
+code, report = run("2,000 receivers on one trace", [[line_of_chips("a", 100), line_of_chips("b", 99)]])
+assert code == 1 and report.count("b needs another 0.001 mm on top") == 2000
+assert "would still be" not in report
