@@ -48,6 +48,20 @@ spec fn added_at(receiver: Int, additions: [Addition]) -> Int {
   })
 }
 
+// The length is on a section's own layer, and delays a receiver that was early.
+spec fn Addition.is_called_for(
+  self,
+  leads: [Delay],
+  sections: [Section],
+  tolerance: Delay,
+  delays: Delays,
+) -> Bool {
+  @micrometers > 0
+    and @rate == delays.rate_at(@layer)
+    and (any section in sections { section.receivers == @receivers and section.layer == @layer })
+    and any i, lead in leads { @receivers.has(i) and lead > tolerance }
+}
+
 // Advises a signal that has these leads at its receivers, taking its sections in order.
 pub fn plan_for(leads: [Delay], sections: [Section], tolerance: Delay, delays: Delays) -> Plan {
   // With all the lengths added together, it's nowhere later than the latest, and it's within
@@ -61,28 +75,49 @@ pub fn plan_for(leads: [Delay], sections: [Section], tolerance: Delay, delays: D
     }
   }
 
-  // Each length is on a section's own layer, and delays a receiver that was early.
   claim every addition in result.additions {
-    addition.micrometers > 0
-      and addition.rate == delays.rate_at(addition.layer)
-      and sections.any(one => one.receivers == addition.receivers and one.layer == addition.layer)
-      and addition.receivers.any(i => leads[i] > tolerance)
+    addition.is_called_for(leads, sections, tolerance, delays)
   }
 
   var remaining = copy leads, additions = List<Addition>()
   for section in sections {
+    invariant remaining.size == leads.size and every i, lead in leads {
+      remaining[i].units == lead.units - added_at(i, additions) and remaining[i] <= lead
+    }
+
+    invariant every addition in additions {
+      addition.is_called_for(leads, sections, tolerance, delays)
+    }
+
     layer = section.layer else continue
     rate = delays.rate_at(layer)
     micrometers =
       length_for(section.receivers.map(i => remaining[i]), tolerance, rate) else continue
-    for i in section.receivers {
-      remaining[i] -= ExactPicoseconds.units(micrometers * 1000 * rate.units)
-    }
-
-    additions.push(Addition { receivers: section.receivers, layer, rate, micrometers })
+    addition = Addition { receivers: section.receivers, layer, rate, micrometers }
+    delay_receivers(
+      edit remaining,
+      section,
+      ExactPicoseconds.units(micrometers * 1000 * rate.units),
+    )
+    additions.push(addition)
   }
 
   Plan { additions, still_early: remaining.map(lead => if lead > tolerance { lead } else { none }) }
+}
+
+fn delay_receivers(edit leads: [Delay], section: Section, added: Delay) {
+  claim every i, lead in leads {
+    lead.units == (old leads)[i].units - if section.receivers.has(i) { added.units } else { 0 }
+  }
+
+  for done, receiver in section.receivers {
+    invariant every i, lead in leads {
+      lead.units
+        == (old leads)[i].units - if section.receivers[..done].has(i) { added.units } else { 0 }
+    }
+
+    leads[receiver] -= added
+  }
 }
 
 spec fn fits(length: Int, leads: [Delay], rate: Rate) -> Bool {

@@ -17,6 +17,8 @@ pub data Layer { name: Name, depth: Depth }
 pub data Receiver { name: Name?, at: Point }
 
 pub data Signal { name: Name, sender: Point, receivers: List<Receiver>, segments: List<Segment> }
+  where not receivers.is_empty()
+
 pub data Group { name: Name, tolerance: GivenDelay, signals: List<Signal> }
 pub data Board { layers: List<Layer>, groups: List<Group> }
 

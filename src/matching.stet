@@ -39,6 +39,10 @@ spec fn Verdict.arrival(self) -> Arrival {
 }
 
 fn connection_of(signal: Signal) -> Connection {
+  // The claims below rest on this, so it mustn't leave out a receiver or any copper.
+  spec pads = signal.receivers.map(receiver => receiver.at)
+  claim result.is_true_of(geometry.runs_of(signal.segments), signal.sender, pads)
+
   trace_routes(signal.sender, signal.receivers.map(receiver => receiver.at), signal.segments)
 }
 
@@ -153,16 +157,19 @@ spec fn Arrival.timings(self) -> [Timing] {
   if self is :timed(timings, _) { timings } else { [] }
 }
 
+spec fn is_reached_at(units: Int, receiver: Name?, arrivals: [Arrival]) -> Bool {
+  any arrival in arrivals {
+    any timing in arrival.timings() { timing.receiver == receiver and timing.delay.units == units }
+  }
+}
+
 // Some signal arrives at the receiver at this time, and none after it.
 spec fn is_latest(units: Int, receiver: Name?, arrivals: [Arrival]) -> Bool {
-  (any arrival in arrivals {
-    any timing in arrival.timings() { timing.receiver == receiver and timing.delay.units == units }
-  })
-    and every arrival in arrivals {
-      every timing in arrival.timings() {
-        if timing.receiver == receiver { timing.delay.units <= units }
-      }
+  is_reached_at(units, receiver, arrivals) and every arrival in arrivals {
+    every timing in arrival.timings() {
+      if timing.receiver == receiver { timing.delay.units <= units }
     }
+  }
 }
 
 pub spec fn can_be_timed(signal: Signal, delays: Delays) -> Bool {
@@ -234,15 +241,28 @@ fn latest_delays(arrivals: [Arrival]) -> Map<Name?, Delay> {
   }
 
   var latest = Map<Name?, Delay>()
-  for arrival in arrivals {
+  for done, arrival in arrivals {
+    invariant every one in arrivals[..done] { are_no_later(one.timings(), latest) }
+    invariant every receiver, delay in latest { is_reached_at(delay.units, receiver, arrivals) }
+
     :timed(timings, _) = arrival else continue
-    for timing in timings {
-      edit so_far = latest.get_or_insert(timing.receiver, 0)
-      so_far = max(so_far, timing.delay)
+    for seen, timing in timings {
+      invariant every one in arrivals[..done] { are_no_later(one.timings(), latest) }
+      invariant are_no_later(timings[..seen], latest)
+      invariant every receiver, delay in latest { is_reached_at(delay.units, receiver, arrivals) }
+
+      if latest.get(timing.receiver) is some(so_far) and so_far >= timing.delay { continue }
+      latest[timing.receiver] = timing.delay
     }
   }
 
   latest
+}
+
+spec fn are_no_later(timings: [Timing], latest: Map<Name?, Delay>) -> Bool {
+  every timing in timings {
+    latest.get(timing.receiver) is some(delay) and timing.delay <= delay
+  }
 }
 
 fn verdict_on(arrival: Arrival, latest: Map<Name?, Delay>, tolerance: Delay) -> Verdict {

@@ -135,6 +135,8 @@ fn routes_along(runs: [Run], sender: Point, receivers: [Point]) -> Connection {
   is_reached = wiring.forest.joined_to(start, wiring.node_count())
   var missed = List<Point>()
   for index, goal in goals {
+    invariant missed.is_empty() == every i in 0..index { is_reached[goals[i]] }
+
     if not is_reached[goal] { missed.push(receivers[index]) }
   }
 
