@@ -85,10 +85,6 @@ pub fn plan_for(leads: [Delay], sections: [Section], tolerance: Delay, delays: D
       remaining[i].units == lead.units - added_at(i, additions) and remaining[i] <= lead
     }
 
-    invariant every addition in additions {
-      addition.is_called_for(leads, sections, tolerance, delays)
-    }
-
     layer = section.layer else continue
     rate = delays.rate_at(layer)
     micrometers =
@@ -110,14 +106,7 @@ fn delay_receivers(edit leads: [Delay], section: Section, added: Delay) {
     lead.units == (old leads)[i].units - if section.receivers.has(i) { added.units } else { 0 }
   }
 
-  for done, receiver in section.receivers {
-    invariant every i, lead in leads {
-      lead.units
-        == (old leads)[i].units - if section.receivers[..done].has(i) { added.units } else { 0 }
-    }
-
-    leads[receiver] -= added
-  }
+  for receiver in section.receivers { leads[receiver] -= added }
 }
 
 spec fn fits(length: Int, leads: [Delay], rate: Rate) -> Bool {

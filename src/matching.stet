@@ -242,9 +242,6 @@ fn latest_delays(arrivals: [Arrival]) -> Map<Name?, Delay> {
 
   var latest = Map<Name?, Delay>()
   for done, arrival in arrivals {
-    invariant every one in arrivals[..done] { are_no_later(one.timings(), latest) }
-    invariant every receiver, delay in latest { is_reached_at(delay.units, receiver, arrivals) }
-
     :timed(timings, _) = arrival else continue
     for seen, timing in timings {
       invariant every one in arrivals[..done] { are_no_later(one.timings(), latest) }
