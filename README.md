@@ -1,6 +1,6 @@
 # trace-delay
 
-Checks that related signals on a board arrive together. It traces each signal from its sender to its receiver, adds up your delays for the layers and vias on that route, and says how much trace each early signal needs. It also calls the older Python checker, which adds up all of a connection's copper, and compares the two pass lists.
+Checks that related signals on a board arrive together. It traces each signal from its sender to each of its receivers, adds up your delays for the layers and vias on that route, and says how much trace each early signal needs. It also calls the older Python checker, which adds up all of a connection's copper, and compares the two pass lists.
 
 ## Running it
 Building needs Python 3.11 or later and a C compiler. Keep the program and its `.foreign` folder together.
@@ -26,6 +26,41 @@ A signal passes if it arrives no more than `tolerance_ps` before the latest in i
 The exit code is 0 if every group is matched, 1 if one isn't, 2 for a mistake in the arguments or files or a missing `.foreign` folder, and 3 if the old checker failed or the report couldn't be written.
 
 The old checker also runs alone: `python3 legacy/copper_check.py boards/memory.json`.
+
+## Several receivers
+A line that visits several chips gives `receivers` in place of `receiver`, and is matched at each chip. This is A0 of the made-up boards/address.json. It starts 4 mm nearer the chips than the clock does, and passes through U1 on its way to U2.
+
+```json
+{
+  "name": "A0",
+  "sender": {"layer": "top", "at": [4, 5]},
+  "receivers": [
+    {"name": "U1", "layer": "top", "at": [30, 5]},
+    {"name": "U2", "layer": "top", "at": [45, 5]}
+  ],
+  "traces": [{"layer": "top", "from": [4, 5], "to": [45, 5]}]
+}
+```
+
+With boards/delays.json, that board's report begins:
+
+    address: NOT MATCHED within 3.000 ps
+      signal  receiver  copper mm  old check  path mm  delay ps  early ps  timing
+      CK      U1           45.000  pass        30.000   177.000     0.000  pass
+      CK      U2           45.000  pass        45.000   265.500     0.000  pass
+      A0      U1           41.000  fail        26.000   153.400    23.600  EARLY
+      A0      U2           41.000  fail        41.000   241.900    23.600  EARLY
+      A1      U1           43.500  fail        26.000   153.400    23.600  EARLY
+      A1      U2           43.500  fail        43.500   256.650     8.850  EARLY
+      A0 needs another 4.000 mm on top, in the section for U1, U2
+      A1 needs another 1.500 mm on top, in the section for U1, U2
+      A1 would still be 14.750 ps early at U1
+
+Signals are compared at each receiver's name, and have to pass at all of theirs. A group uses one form throughout. If it has several signals, a name that only one of them has is refused, since it's probably misspelled.
+
+A signal's routes divide into sections at each receiver, and wherever two of them part. Length that's added in a section delays all the receivers that it leads to. Add all of a signal's lengths, each on its layer and in its own section: "the section for U1, U2" is the copper that leads to those two and no others.
+
+Advice never moves the latest arrival. So "would still be" can mean that the signal has to be rerouted, or that other signals have to be lengthened. Here, any more length before U1 would make A1 the latest at U2.
 
 ## The files
 A board gives each layer's depth, and groups of signals. Lengths are in millimeters, with up to 6 decimal places, and within 1,000 mm of the origin. `tolerance_mm` is for the old checker.
@@ -62,13 +97,15 @@ The proofs start from the board and delays as they were read, and end at the ver
 
 Copper means one signal's center lines, at any angle and with exact crossings, and copper that's drawn twice counts once. So a short between two signals isn't seen, and nor are traces that touch only at their edges. src/ways.stet defines a way and a loop.
 
-- **Gaps and loops.** A connection is called looped just if its copper has a loop. Otherwise it's called broken just if the receiver, or some of the copper, isn't joined to the sender. Neither kind passes, and its group isn't matched.
-- **Dead ends.** Any other connection's route is the only way from its sender to its receiver. Adding copper to it leaves the route, and so the delay, exactly as it was, unless that makes a loop or loose copper.
-- **Delays.** A signal's delay is the sum of your figures for the stretches and passages on its route, with each stretch rounded down to a nanometer. A board that has been read is only refused by the timing check if a route lacks a figure, or is too long to add up.
-- **Matching.** A signal that isn't broken or looped passes just if it arrives within its own group's tolerance of the latest such signal there. So two that pass are never further apart than that.
-- **Order and direction.** Reordering or reversing a signal's segments gives the same route, or the same fault at the same place. Two boards that differ only in that way, and that both get a report, get the same verdicts, table, pass lists and exit code, provided that the old checker gives them the same totals.
+- **Gaps and loops.** A connection is called looped just if its copper has a loop. Otherwise it's called broken just if one of its receivers, or some of the copper, isn't joined to the sender. Neither kind passes, and its group isn't matched.
+- **Dead ends.** Any other connection's route to each receiver is the only way there from its sender. Adding copper to it leaves the routes, and so the delays, exactly as they were, unless that makes a loop or loose copper.
+- **Other receivers.** A sound signal's route to a receiver, and so its delay there, is exactly what it would be if that were its only receiver.
+- **Delays.** A signal's delay at a receiver is the sum of your figures for the stretches and passages on its route there, with each stretch rounded down to a nanometer. A board that has been read is only refused by the timing check if a route lacks a figure, or is too long to add up.
+- **Matching.** A signal that isn't broken or looped passes just if, at each of its receivers, it arrives within its own group's tolerance of the latest such signal in the group that has that receiver. So two that pass are never further apart than that at a receiver that both have.
+- **Order and direction.** Reordering or reversing a signal's segments gives the same routes and sections, or the same fault at the same place. Two boards that differ only in that way, and that both get a report, get the same verdicts, table, pass lists and exit code, provided that the old checker gives them the same totals.
 - **The exit code.** It's 0 after a report just if every group is matched, and 1 just if one isn't. The old checker's answer never changes a verdict.
-- **Advice.** Given how early a signal is and a layer's delay, the advised range has exactly the lengths, in whole micrometers, that bring it into tolerance without making it later than the latest. When there are none, the report says "just under", and that's only tested.
+- **Advice for one receiver.** Given how early a signal is and a layer's delay, the advised range has exactly the lengths, in whole micrometers, that bring it into tolerance without making it later than the latest. When there are none, the report says "just under", and that's only tested.
+- **Advice by section.** Given a signal's sections and how early it is at each receiver, all the advised lengths together make it nowhere later than the latest. It's then within tolerance just where it isn't called still early. Each length delays at least one receiver that was early. Finding the sections is only tested, and so is that none that needs a length is skipped.
 
 ## What's checked on every run
 - A library's search finds the path, and the program checks that it is one, or panics. The proofs about routes rest on that check. That the search always succeeds is only tested.
@@ -76,9 +113,10 @@ Copper means one signal's center lines, at any angle and with exact crossings, a
 - The Python checker answered for the board's signals. It runs in a sandbox.
 
 ## What's only tested
-- Reading the two files, and that the reader and the Python checker ignore order and direction. Generated boards are shuffled and run through the whole command, with the real Python.
+- Reading the two files, including which receivers are refused, and that the reader and the Python checker ignore order and direction. Generated boards are shuffled and run through the whole command, with the real Python.
 - The report's words, rounding, path lengths and pass lists, and that the advice is worked out from the right lead and layer. The whole report is compared with a plain model on generated boards.
+- The sections, their layers and their order. A model checks them on generated drawings at any angle. Another checks the table and the advice on generated lines that visit several chips, and that advice is then added to the copper and checked again.
 - The place that's given for a fault. Two separate models check it, and the routes too, on thousands of generated drawings. One walks a grid at multiples of 45°, and the other takes any angle, out to the largest coordinates. A nick that's cut anywhere in a generated route has to be reported at the nick.
 - The Python checker's totals and verdicts, and exit codes 2 and 3.
 
-A board of 2,000 signals and 250,000 segments takes a second or two. The time for one signal can grow with the square of its segments. A meander of 30,000 takes up to two seconds, and 30,000 that all fan out from one point take over twenty.
+A board of 2,000 signals and 250,000 segments takes a second or two. The time for one signal can grow with the square of its segments. A meander of 30,000 takes up to two seconds, and 30,000 that all fan out from one point take over twenty. A signal's time and memory also grow with its receivers times its segments. Two such meanders take under two seconds with 200 receivers each, but about ten seconds and 2.7 GB with 2,000.
