@@ -1,10 +1,10 @@
 # Notes
 
 ## Open questions about the spec
-None.
+- Should a part that's off the route count? The ticket on parts puts a part's `ps` into "the signal's delay", wherever on its copper the part is. On a dead end that would break rule 1, and past a receiver or on another one's branch it would break rule 5. Those rules are kept, so a part counts only at the receivers whose routes pass it. One on a dead end is accepted and adds nothing, and the report doesn't mention it. Should it be refused instead?
 
 ## Rules that always hold
-1. A dead-end branch never adds to the path delay at any receiver.
+1. A dead-end branch never adds to the path delay at any receiver, and nor does a part on one.
 2. Reordering or reversing the listed segments never changes the result.
 3. A connection that's broken or looped anywhere is reported, and passes nowhere.
 4. Two signals that pass in one group never arrive further apart than its tolerance at a receiver that both have. In a group that uses `receiver`, every signal has the same one.
@@ -12,6 +12,8 @@ None.
 6. In a group that uses `receiver`, adding the advised length to an early signal brings it into tolerance, and doesn't make it the late one.
 7. In a group that uses `receivers`, with all the advised lengths added together, no signal arrives anywhere later than the latest did there, and each sound one is within tolerance wherever the report doesn't say "would still be".
 8. The older checker's answer is only shown. It never decides what passes.
+9. A part never changes "path mm", the sections, the old checker's answer, or whether a connection is broken or looped.
+10. The order that parts are listed in never changes a report.
 
 ## Other rules that a user would notice
 - Copper that's listed twice isn't a loop. Traces or vias that overlap along one line are the same copper, and count once.
@@ -24,6 +26,8 @@ None.
 - A passage's delay is for the layers where the signal enters and leaves a via, in either direction. Stacked vias are one passage, and a passage is never worked out from shorter ones.
 - If the route to any receiver of a sound signal uses a passage that has no delay, the exit code is 2 and there's no report, not even of faults. That includes stacked vias whose separate steps all have delays. A passage that only a dead end uses needs none.
 - A sender or receiver may be anywhere along a trace or via. The copper beyond it is a dead end, unless it leads to another receiver. A receiver that a route only passes doesn't divide that route's stretch or passage.
+- A part's delay counts once, unrounded, at each receiver whose route passes the part's exact place. That includes the route's two pads, the spot where a branch leaves it, and any layer of a via that it travels through. The unused end of a via is a dead end.
+- A signal is refused, with the part's name, if two of its parts have one name or a part's layer isn't the board's. So is a sound signal with a part that's off its center lines, by however little. A broken or looped one has its fault reported instead.
 - If a file has several mistakes, only one is named, and which one may depend on the order that things are listed in.
 - One fault is reported for each connection: a loop first, then a gap, then loose copper.
 - A gap is reported at the tip of the sender's copper that's nearest to a receiver that's cut off, or to an end of the copper that's cut off. That tip may be at a receiver that's reached, and if a long piece is missing, it may be a dead end's. A sender that touches no copper is named itself.
@@ -31,7 +35,7 @@ None.
 - A board with no groups is refused, as are an empty group, an unknown field, a repeated group or signal name, and two layers at one depth. So a signal is in just one group. A group of one signal is matched if its connection is sound.
 - A signal is refused if it gives both `receiver` and `receivers`, neither, an empty list, or two receivers with one name or place. A group is refused if it mixes the two forms, or if it has several signals and only one of them has some receiver's name.
 - Signals are compared at each receiver name, among the sound ones that have it. A signal passes only if it passes at all its receivers.
-- The delays may name layers that the board doesn't have. A layer's delay is above 0 and at most 1,000 ps/mm, a passage or tolerance is at most 1,000,000 ps, and a route of over 9 ms is refused.
+- The delays may name layers that the board doesn't have. A layer's delay is above 0 and at most 1,000 ps/mm, a passage, part or tolerance is from 0 to 1,000,000 ps, and a route of over 9 ms, with its parts, is refused.
 - Each straight stretch is measured to the nanometer, rounded down, and delays are compared with no more rounding. A turn that falls between nanometers has its coordinates rounded down first. "early ps" is rounded up when it's printed, and the other columns to the nearest, with a half going up. "path mm" includes the height traveled in vias.
 - With `receiver`, a length is advised for each layer that the route visits, and any one of them will do. If the tolerance is so fine that no whole number of micrometers fits, the advice reads "1.667 mm (just under)": the length needed is between 1.666 and 1.667 mm, and is neither.
 - With `receivers`, a signal's routes divide into sections at each receiver and wherever two of them part. Sections with the most receivers are taken first, and on a tie the one whose first receiver is listed first.
