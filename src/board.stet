@@ -16,6 +16,9 @@ pub data Layer { name: Name, depth: Depth }
 // wherever their receivers' names are equal, so those are all compared with each other.
 pub data Receiver { name: Name?, at: Point }
 
+// A resistor or a connector, which holds up a signal that passes it. It isn't copper.
+pub data Part { name: Name, at: Point, delay: GivenDelay }
+
 pub data Signal { name: Name, sender: Point, receivers: List<Receiver>, segments: List<Segment> }
   where not receivers.is_empty()
 

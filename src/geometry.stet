@@ -209,6 +209,19 @@ fn Fraction.over_common_denominator(self, other: Fraction) -> (i128, i128) {
   (i128(@numerator) * other.denominator, i128(other.numerator) * @denominator)
 }
 
+// The point is in the box that has these two corners. If all three are on one run, it's on the
+// stretch from one to the other.
+pub fn Point.is_between(self, a: Spot, b: Spot) -> Bool {
+  (a_up, b_up) = (a.rounded_up(), b.rounded_up())
+  min(a_up.0, b_up.0) <= @x <= max(a.point.x, b.point.x)
+    and min(a_up.1, b_up.1) <= @y <= max(a.point.y, b.point.y)
+    and min(a.point.depth, b.point.depth) <= @depth <= max(a.point.depth, b.point.depth)
+}
+
+fn Spot.rounded_up(self) -> (Int, Int) {
+  (@point.x + @x_excess.numerator.sign(), @point.y + @y_excess.numerator.sign())
+}
+
 // The spot is on the center line of a trace or via with these ends. The claims about copper all
 // come down to this.
 pub spec fn Spot.is_on(self, from: Point, to: Point) -> Bool {

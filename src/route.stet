@@ -1,6 +1,7 @@
 // Traces a connection from its sender to each of its receivers.
 part proofs/wiring, proofs/dead_ends
 
+import ./board { Part, Picoseconds }
 import ./forest { Forest }
 import ./geometry { Point, Run, Segment, Spot, runs_of }
 import ./sections { Section, sections_of }
@@ -13,8 +14,10 @@ pub type Fault =
   | looped(Point)  // This is on a loop.
 
 // The sender, each place where the signal turns or changes layer, and the receiver. A branch that
-// the signal only passes adds no corner, so it can't even change how a length is rounded.
-pub data Route { corners: List<Point> }
+// the signal only passes adds no corner, so it can't even change how a length is rounded. Nor
+// does a part, and `parts_delay` is the total for those that the route passes.
+pub data Route { corners: List<Point>, parts_delay: PartsDelay = 0 }
+pub type PartsDelay = Picoseconds where 0 <= it
 
 pub fn Route.legs(self) -> List<Segment> {
   List.filled_by(@corners.size - 1, i => Segment { from: @corners[i], to: @corners[i + 1] })
@@ -48,11 +51,16 @@ pub spec fn Route.is_only_way(self, runs: [Run], sender: Point, receiver: Point)
   }
 }
 
-pub fn trace_routes(sender: Point, receivers: [Point], segments: [Segment]) -> Connection {
+pub fn trace_routes(
+  sender: Point,
+  receivers: [Point],
+  segments: [Segment],
+  parts: [Part] = [],
+) -> Connection {
   // Every loop and gap is found, and none is reported that isn't there.
   claim runs_of(segments) returns _ and result.is_true_of(runs_of(segments), sender, receivers)
 
-  routes_along(runs_of(segments), sender, receivers) catch fault { :faulty(fault) }
+  routes_along(runs_of(segments), sender, receivers, parts) catch fault { :faulty(fault) }
 }
 
 // Reversing any of the segments, and then putting them in any order, gives the same routes, or the
@@ -114,7 +122,7 @@ pub proof fn other_receivers_are_ignored(
   }
 }
 
-fn routes_along(runs: [Run], sender: Point, receivers: [Point]) -> Connection {
+fn routes_along(runs: [Run], sender: Point, receivers: [Point], parts: [Part]) -> Connection {
   proved require geometry.are_apart(runs)
 
   claim if succeeds { result.is_true_of(runs, sender, receivers) }
@@ -152,7 +160,12 @@ fn routes_along(runs: [Run], sender: Point, receivers: [Point]) -> Connection {
 
   // With no loops, those are the only paths there are.
   trails = wiring.forest.trails(start, goals, wiring.node_count())
-  routes = trails.map(nodes => Route { corners: wiring.corners_on(nodes) })
+  places = places_on(runs, parts)
+  routes = trails.map(nodes => Route {
+    corners: wiring.corners_on(nodes),
+    parts_delay: delay_at(wiring.places_passed(nodes, places), parts),
+  })
+
   prove every i, route in routes { route.is_only_way(runs, sender, receivers[i]) } by {
     trail_is_the_only_way(wiring, trails[i], pad(sender), pad(receivers[i]))
   }
@@ -338,4 +351,28 @@ fn Wiring.corners_on(self, nodes: [Int]) -> List<Point> {
   }
 
   corners
+}
+
+// For each run, the places on it that have a part.
+fn places_on(runs: [Run], parts: [Part]) -> List<List<Point>> {
+  places = parts.map(part => part.at)
+  runs.map(run => places.filter(place => run.has(place)))
+}
+
+// A route only uses a run from the spot where it enters to the one where it leaves. Those are
+// exact, and its corners aren't.
+fn Wiring.places_passed(self, nodes: [Int], places: [List<Point>]) -> Set<Point> {
+  var passed = Set<Point>()
+  for i in 1..nodes.size - 1 {
+    if nodes[i] >= @run_count { continue }
+    for place in places[nodes[i]] {
+      if place.is_between(@spot_at(nodes[i - 1]), @spot_at(nodes[i + 1])) { passed.add(place) }
+    }
+  }
+
+  passed
+}
+
+fn delay_at(places: Set<Point>, parts: [Part]) -> PartsDelay {
+  Picoseconds.units(parts.sum(part => if places.has(part.at) { part.delay.units } else { 0 }))
 }

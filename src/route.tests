@@ -137,3 +137,52 @@ test "the order and direction of segments don't matter" (ends: List<[Tiny; 4]>, 
 }
 
 type Tiny = Int where 0 <= it <= 4
+
+// Puts a part of 1 ps at each place, and returns the total on the way from (0, 0) to each receiver.
+fn held_up(receivers: [Point], segments: [Segment], places: [Point]) -> List<PartsDelay> {
+  parts = places.map(place => Part { name: "R", at: place, delay: 1 })
+  :routed(routes, _) = trace_routes(at(0, 0), receivers, segments, parts) else panic("it's sound")
+  routes.map(route => route.parts_delay)
+}
+
+test "a part counts once, at a pad, a corner or anywhere in a via" {
+  copper = path([at(0, 0), at(4, 4), at(4, 4, 5), at(10, 4, 5)])
+  place = each(at(0, 0), at(1, 1), at(4, 4), at(4, 4, 2), at(4, 4, 5), at(10, 4, 5))
+  expect held_up([at(10, 4, 5)], copper + copper, [place]) == [1]
+  expect held_up([at(10, 4, 5)], copper, [place, place, place]) == [3]
+}
+
+test "a part on a dead end doesn't count, but one where it leaves the route does" {
+  (joint, tip) = each(
+    (at(4, 0), at(4, 1)),
+    (at(0, 0), at(-1, 0)),
+    (at(10, 0), at(11, 0)),
+    (at(5, 0), at(5, 0, 1)),
+  )
+
+  expect held_up([at(10, 0)], straight + path([joint, tip]), [tip]) == [0]
+  expect held_up([at(10, 0)], straight + path([joint, tip]), [joint]) == [1]
+}
+
+test "a part in the unused end of a via doesn't count" {
+  copper = path([at(0, 0), at(0, 0, 9)]) + path([at(0, 0, 2), at(10, 0, 2)])
+  expect held_up([at(10, 0, 2)], copper, [at(0, 0, 3), at(0, 0, 9)]) == [0]
+}
+
+test "a part counts only at the receivers that it's on the way to" {
+  fork = straight + path([at(2, 0), at(2, 5)])
+  receivers = [at(6, 0), at(10, 0), at(2, 5)]
+  expect held_up(receivers, fork, [at(2, 0)]) == [1, 1, 1]
+  expect held_up(receivers, fork, [at(6, 0)]) == [1, 1, 0]
+  expect held_up(receivers, fork, [at(7, 0)]) == [0, 1, 0]
+  expect held_up(receivers, fork, [at(2, 1)]) == [0, 0, 1]
+}
+
+// The route turns at x = 4.5 or -4.5, so its corner is rounded to one side of the turn or the
+// other.
+test "a turn between nanometers is exact about which parts come before it" {
+  way = each(1, -1)
+  copper = path([at(0, 0), at(9 * way, 0)]) + path([at(4 * way, -1), at(5 * way, 1)])
+  expect held_up([at(5 * way, 1)], copper, [at(4 * way, 0)]) == [1]
+  expect held_up([at(5 * way, 1)], copper, [at(5 * way, 0), at(4 * way, -1)]) == [0]
+}
