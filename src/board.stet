@@ -19,8 +19,13 @@ pub data Receiver { name: Name?, at: Point }
 // A resistor or a connector, which holds up a signal that passes it. It isn't copper.
 pub data Part { name: Name, at: Point, delay: GivenDelay }
 
-pub data Signal { name: Name, sender: Point, receivers: List<Receiver>, segments: List<Segment> }
-  where not receivers.is_empty()
+pub data Signal {
+  name: Name,
+  sender: Point,
+  receivers: List<Receiver>,
+  segments: List<Segment>,
+  parts: List<Part> = [],
+} where not receivers.is_empty()
 
 pub data Group { name: Name, tolerance: GivenDelay, signals: List<Signal> }
 pub data Board { layers: List<Layer>, groups: List<Group> }
@@ -72,6 +77,7 @@ data SignalEntry {
   receivers: List<ReceiverEntry>?,
   traces: List<TraceEntry> = [],
   vias: List<ViaEntry> = [],
+  parts: List<PartEntry> = [],
 }
 
 SignalEntry is Json { null_is_none = false }
@@ -80,6 +86,7 @@ data PadEntry { layer: Name, at: [Offset; 2] }
 data ReceiverEntry { name: Name, layer: Name, at: [Offset; 2] }
 data TraceEntry { layer: Name, from: [Offset; 2], to: [Offset; 2] }
 data ViaEntry { at: [Offset; 2], from: Name, to: Name }
+data PartEntry { name: Name, layer: Name, at: [Offset; 2], ps: GivenDelay }
 
 pub fn Board.read(source: [u8]) -> Board {
   file = json.decode_strict<BoardFile>(source) catch e { fail Invalid { message: "{e}" } }
@@ -181,7 +188,18 @@ fn read_signal(entry: SignalEntry, layers: [Layer]) -> Signal {
     segments.push(Segment { from, to: point_on(layers, via.to, via.at) })
   }
 
-  Signal { name: entry.name, sender, receivers, segments }
+  Signal { name: entry.name, sender, receivers, segments, parts: read_parts(entry.parts, layers) }
+}
+
+fn read_parts(entries: [PartEntry], layers: [Layer]) -> List<Part> {
+  refuse_repeats("parts", entries.map(entry => entry.name))
+  entries.map(entry => {
+    at = point_on(layers, entry.layer, entry.at) catch e {
+      fail Invalid { message: "part {entry.name}: {e.message}" }
+    }
+
+    Part { name: entry.name, at, delay: entry.ps }
+  })
 }
 
 fn read_receivers(entry: SignalEntry, layers: [Layer]) -> List<Receiver> {

@@ -118,6 +118,39 @@ test "a group has one form, and no receiver that only one of its signals has" {
   expect refusal(bus_with([listing(u1), listing(u2), listing("{u1}, {u2}")])) == "accepted"
 }
 
+const r1 = `{"name": "R1", "layer": "top", "at": [0.5, 0], "ps": 9.001}`
+const wire = `, "traces": [{"layer": "top", "from": [0, 0], "to": [1, 0]}]`
+
+fn with_parts(parts: Str, copper: Str = wire) -> Text {
+  single + copper + `, "parts": [` + parts + "]"
+}
+
+test "parts may be left out, and may share a place, or a name with another signal's" {
+  part = Part { name: "R1", at: Point { x: 500_000, y: 0, depth: 0 }, delay: 9.001 }
+  source =
+    bus_with([single, with_parts(""), with_parts(r1), with_parts("{r1}, {r1.replace("R1", "C1")}")])
+  expect Board.read(source).groups[0].signals.map(signal => signal.parts)
+    == [[], [], [part], [part, Part { ..part, name: "C1" }]]
+}
+
+test "a part's name and layer are checked, even if its signal is broken" {
+  copper = each(wire, "")
+  expect refusal(bus_with([with_parts("{r1}, {r1}", copper)]))
+    == "signal S0: two parts are named R1"
+  expect refusal(bus_with([with_parts(r1.replace("top", "side"), copper)]))
+    == "signal S0: part R1: there's no layer named side"
+}
+
+test "a part's delay has the limits of a passage's" {
+  for ps in ["0", "1000000"] {
+    expect refusal(bus_with([with_parts(r1.replace("9.001", ps))])) == "accepted"
+  }
+
+  for ps in ["-0.001", "1000000.001", "9.0001", "null"] {
+    expect refusal(bus_with([with_parts(r1.replace("9.001", ps))])).contains("parts[0].ps")
+  }
+}
+
 test "a misspelled field or a number that doesn't fit is refused with its place" {
   expect refusal_after("vias", "via").contains("line 6: via isn't allowed here")
   expect refusal_after(`"at": [0, 0]`, `"at": [1000.1, 0]`).contains("sender.at[0]")

@@ -77,23 +77,30 @@ pub spec fn Delays.cover(self, corners: [Point]) -> Bool {
   every i in 1..corners.size { @given_for(corners[i - 1], corners[i]) is not none }
 }
 
-pub spec fn Delays.total(self, corners: [Point]) -> Int {
+spec fn Delays.total_for_legs(self, corners: [Point]) -> Int {
   range_list(1, corners.size).sum(i => @given_for(corners[i - 1], corners[i]) else 0)
 }
 
+pub spec fn Delays.total(self, route: Route) -> Int {
+  @total_for_legs(route.corners) + route.parts_delay.units * 1_000_000
+}
+
+const too_long = Invalid { message: "the delay is over 9 ms, which is too long to add up" }
+
 pub fn Delays.along(self, route: Route) -> Delay {
-  claim succeeds == (@cover(route.corners) and @total(route.corners) <= Int.max_value())
-  claim if succeeds { result.units == @total(route.corners) }
+  claim succeeds == (@cover(route.corners) and @total(route) <= Int.max_value())
+  claim if succeeds { result.units == @total(route) }
 
   var total: Delay = 0
   for done, leg in route.legs() {
-    invariant @cover(route.corners[..=done]) and total.units == @total(route.corners[..=done])
+    invariant @cover(route.corners[..=done])
+      and total.units == @total_for_legs(route.corners[..=done])
 
-    total = total.checked_add(@of_leg(leg))
-      else fail Invalid { message: "the delay is over 9 ms, which is too long to add up" }
+    total = total.checked_add(@of_leg(leg)) else fail too_long
   }
 
-  total
+  in_parts = route.parts_delay.units.checked_mul(1_000_000) else fail too_long
+  total.checked_add(ExactPicoseconds.units(in_parts)) else fail too_long
 }
 
 // A via takes the delay between the layers where the signal enters and leaves it.

@@ -53,6 +53,18 @@ test "a delay that's too long to add up is refused" {
   expect delay_through(zigzag) fails Invalid { .. }
 }
 
+fn one_millimeter_with(parts_delay: route.PartsDelay) -> Delay {
+  Delays.read(sample, layers).along(Route { corners: [on(0, 0), on(0, 1_000_000)], parts_delay })
+}
+
+test "a route's parts are added exactly, unless that's too long to add up" {
+  expect one_millimeter_with(0.001) == 6.001
+  expect one_millimeter_with(9_223_372_030.854) == 9_223_372_036.854
+  expect one_millimeter_with(each(9_223_372_030.855, 9_223_372_037)) fails Invalid {
+    message: "the delay is over 9 ms, which is too long to add up",
+  }
+}
+
 test "missing, repeated and impossible delays are refused" {
   expect refusal_after(`"top": 6`, `"tpo": 6`) == "there's no delay for layer top"
   expect refusal_after(`"top", "spare"`, `"top", "inner"`)

@@ -43,7 +43,12 @@ fn connection_of(signal: Signal) -> Connection {
   spec pads = signal.receivers.map(receiver => receiver.at)
   claim result.is_true_of(geometry.runs_of(signal.segments), signal.sender, pads)
 
-  trace_routes(signal.sender, signal.receivers.map(receiver => receiver.at), signal.segments)
+  trace_routes(
+    signal.sender,
+    signal.receivers.map(receiver => receiver.at),
+    signal.segments,
+    signal.parts,
+  )
 }
 
 // Returns a verdict for each of the group's signals.
@@ -176,7 +181,7 @@ pub spec fn can_be_timed(signal: Signal, delays: Delays) -> Bool {
   match connection_of(signal) {
     :faulty(_) => true
     :routed(routes, _) => every route in routes {
-      delays.cover(route.corners) and delays.total(route.corners) <= Int.max_value()
+      delays.cover(route.corners) and delays.total(route) <= Int.max_value()
     }
   }
 }
@@ -190,7 +195,7 @@ spec fn is_arrival_of(arrival: Arrival, signal: Signal, delays: Delays) -> Bool 
       and every i, timing in timings {
         timing.receiver == signal.receivers[i].name
           and timing.route == routes[i]
-          and timing.delay.units == delays.total(routes[i].corners)
+          and timing.delay.units == delays.total(routes[i])
       }
   }
 }
