@@ -2,6 +2,7 @@
 // route module.
 import json { Json }
 import ./geometry { Depth, Millimeters, Point, Segment }
+import ./route { trace_routes }
 
 pub type Name = Text
   where not it.is_blank() and not it.chars.any(c => c.is_unsafe_to_print()),
@@ -188,7 +189,10 @@ fn read_signal(entry: SignalEntry, layers: [Layer]) -> Signal {
     segments.push(Segment { from, to: point_on(layers, via.to, via.at) })
   }
 
-  Signal { name: entry.name, sender, receivers, segments, parts: read_parts(entry.parts, layers) }
+  parts = read_parts(entry.parts, layers)
+  signal = Signal { name: entry.name, sender, receivers, segments, parts }
+  refuse_stray_parts(signal)
+  signal
 }
 
 fn read_parts(entries: [PartEntry], layers: [Layer]) -> List<Part> {
@@ -225,6 +229,19 @@ fn refuse_shared_places(sender: Point, receivers: [Receiver]) {
     if pads.put(receiver.at, label) is some(other) {
       fail Invalid { message: "{other} and {label} are at one place" }
     }
+  }
+}
+
+// A part that's off the copper would never be counted. But it may be in the gap of a broken signal,
+// so a fault is left to be reported.
+fn refuse_stray_parts(signal: Signal) {
+  if signal.parts.is_empty() { return }
+
+  runs = geometry.runs_of(signal.segments)
+  stray = signal.parts.first_where(part => not runs.any(run => run.has(part.at))) else return
+  pads = signal.receivers.map(receiver => receiver.at)
+  if trace_routes(signal.sender, pads, signal.segments) is :routed(_, _) {
+    fail Invalid { message: "part {stray.name} isn't on its copper" }
   }
 }
 

@@ -141,6 +141,35 @@ test "a part's name and layer are checked, even if its signal is broken" {
     == "signal S0: part R1: there's no layer named side"
 }
 
+test "a part that's off a sound signal's copper is refused, however near it is" {
+  (before, after) = each(("top", "bottom"), ("[0.5, 0]", "[0.5, 0.000001]"), ("0.5", "1.000001"))
+  stray = r1.replace("R1", "R2").replace(before, after)
+  expect refusal(bus_with([with_parts("{r1}, {stray}")]))
+    == "signal S0: part R2 isn't on its copper"
+}
+
+fn wire_and(trace: Str) -> Text { wire.replace("}]", `}, {"layer": "top", ` + trace + "}]") }
+
+test "a dead end is copper, but another signal's trace or one with no length isn't" {
+  part = r1.replace("[0.5, 0]", "[0, 1]")
+  dead_end = wire_and(`"from": [0, 0], "to": [0, 1]`)
+  expect refusal(bus_with([with_parts(part, dead_end)])) == "accepted"
+
+  copper: Text = each(wire, wire_and(`"from": [0, 1], "to": [0, 1]`))
+  expect refusal(bus_with([single + dead_end, with_parts(part, copper)]))
+    == "signal S1: part R1 isn't on its copper"
+}
+
+test "a part may be off the copper of a signal that's broken or looped" {
+  copper: Text = each(
+    "",
+    wire_and(`"from": [5, 5], "to": [6, 5]`),
+    wire_and(`"from": [0, 0], "to": [1, 1]}, {"layer": "top", "from": [1, 1], "to": [1, 0]`),
+  )
+
+  expect refusal(bus_with([with_parts(r1.replace("top", "bottom"), copper)])) == "accepted"
+}
+
 test "a part's delay has the limits of a passage's" {
   for ps in ["0", "1000000"] {
     expect refusal(bus_with([with_parts(r1.replace("9.001", ps))])) == "accepted"

@@ -76,9 +76,12 @@ test "a mistake in a file exits with 2, and prints no report" with scenarios {
 }
 
 const receiver_cases = embed "../test/receivers/"
+const part_cases = embed "../test/parts/"
 
 fn case_file(name: Str) -> Text {
-  (_, bytes) = receiver_cases.first_where(file => file.0 == name) else panic("there's no such file")
+  (_, bytes) = receiver_cases.first_where(file => file.0 == name)
+    else part_cases.first_where(file => file.0 == name)
+    else panic("there's no such file")
   bytes.utf8_lossy()
 }
 
@@ -100,6 +103,27 @@ test "a misspelled receiver or a mixed group exits with 2" with scenarios {
   expect check_case("misspelled")
     == refusal("board: signal A1: no other signal in its group has a receiver named U22")
   expect check_case("mixed") == refusal("board: group address mixes receiver and receivers")
+}
+
+test "parts go into the delay, and so the verdicts and the advice" with scenarios {
+  (name, exit_code): (Str, u8) = each(
+    ("one_resistor", 1),
+    ("made_up_for", 0),
+    ("pads_and_vias", 0),
+    ("at_tolerance", 1),
+    ("before_both_chips", 1),
+  )
+
+  expect check_case(name) == CommandResult { exit_code, stdout: case_file("{name}.out") }
+}
+
+test "a part in a gap leaves the gap to be reported" with scenarios {
+  expect check_case("in_a_gap") == CommandResult { exit_code: 1, stdout: case_file("in_a_gap.out") }
+}
+
+test "a part that's off the copper or has another's name exits with 2" with scenarios {
+  expect check_case("off_copper") == refusal("board: signal DQ1: part R7 isn't on its copper")
+  expect check_case("same_name") == refusal("board: signal DQ1: two parts are named R8")
 }
 
 test "a missing file or argument exits with 2" with scenarios {

@@ -1,0 +1,26 @@
+{
+  "layer_depths_mm": {"top": 0, "inner": 0.2, "bottom": 1.6},
+  "groups": [
+    {
+      "name": "data",
+      "tolerance_mm": 0.5,
+      "tolerance_ps": 3,
+      "signals": [
+        {
+          "name": "DQ0",
+          "sender": {"layer": "top", "at": [0, 0]},
+          "receiver": {"layer": "top", "at": [30, 0]},
+          "traces": [{"layer": "top", "from": [0, 0], "to": [30, 0]}],
+          "parts": [{"name": "R1", "layer": "top", "at": [12, 0], "ps": 9}]
+        },
+        {
+          "name": "DQ1",
+          "sender": {"layer": "top", "at": [0, 5]},
+          "receiver": {"layer": "top", "at": [30, 5]},
+          "traces": [{"layer": "top", "from": [0, 5], "to": [30, 5]}],
+          "parts": []
+        }
+      ]
+    }
+  ]
+}
