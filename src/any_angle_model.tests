@@ -2,10 +2,11 @@
 // marks every end, pad and crossing with exact fractions, and cuts each segment at its marks. The
 // pieces are then treated as route_model treats its steps.
 import random { Rng }
+import ./board { Part }
 import ./geometry { Point, Segment }
 import ./route { Route, trace_routes }
 import ./route_model { flood, places_it_stops, touches, without_dead_ends }
-import ./sample_boards { Drawing }
+import ./sample_boards { Drawing, parts_at }
 import ./sections { Section }
 
 // The place at (x / over, y / over), in its lowest terms.
@@ -148,6 +149,14 @@ fn layer_with_most(route: Route) -> geometry.Depth? {
   best
 }
 
+// Cuts the copper at the parts too, and adds up those that are left once the dead ends are gone.
+fn delay_of_parts(drawing: Drawing, receiver: Mark) -> route.PartsDelay {
+  marked = Drawing { ..drawing, receivers: drawing.receivers + drawing.parts.map(part => part.at) }
+  path = without_dead_ends(pieces_of(marked), [mark_at(drawing.sender), receiver])
+  passed = drawing.parts.filter(part => path.any(piece => touches(piece, mark_at(part.at))))
+  board.Picoseconds.units(passed.sum(part => part.delay.units))
+}
+
 // Checks one drawing, and returns what kind of connection it was.
 fn compare(drawing: Drawing, zoom: Zoom) -> Text {
   (sender, receivers) = (mark_at(drawing.sender), drawing.receivers.map(mark_at))
@@ -158,8 +167,12 @@ fn compare(drawing: Drawing, zoom: Zoom) -> Text {
   missed = receivers.filter(receiver => not reached.has(receiver))
 
   goals = receivers.map(receiver => zoom.point(receiver))
-  connection =
-    trace_routes(zoom.point(sender), goals, drawing.segments.map(one => zoom.segment(one)))
+  segments = drawing.segments.map(one => zoom.segment(one))
+  parts = drawing.parts.map(part => Part { ..part, at: zoom.point(mark_at(part.at)) })
+  connection = trace_routes(zoom.point(sender), goals, segments, parts)
+  if connection is :faulty(_) {
+    expect trace_routes(zoom.point(sender), goals, segments) == connection
+  }
 
   if not loops.is_empty() {
     expect connection is :faulty(:looped(place))
@@ -185,7 +198,10 @@ fn compare(drawing: Drawing, zoom: Zoom) -> Text {
     paths = receivers.map(receiver => without_dead_ends(pieces, [sender, receiver]))
     turns = paths.map(path => corners_along(path, sender))
     expect connection is :routed(routes, sections)
-      and routes == turns.map(corners => Route { corners: corners.map(one => zoom.point(one)) })
+      and routes == List.filled_by(receivers.size, i => Route {
+        corners: turns[i].map(one => zoom.point(one)),
+        parts_delay: delay_of_parts(drawing, receivers[i]),
+      })
       and sections == sections_along(paths, sender, zoom)
 
     if turns.any(corners => corners.any(one => one.over > 1)) { return "turns between nanometers" }
@@ -245,7 +261,12 @@ pub fn draw(edit rng: Rng) -> Drawing {
     if point != sender { receivers.push_unique(point) }
   }
 
-  Drawing { sender, receivers, segments }
+  // Each part's delay is another power of two, so a total says which ones were counted.
+  places = List.filled_by(rng.below(7), i => {
+    (in_line_with(segments[rng.below(segments.size)], edit rng), 1 << i)
+  })
+
+  Drawing { sender, receivers, segments, parts: parts_at(places) }
 }
 
 test "generated drawings at any angle agree with the model" (seed: u64) {

@@ -3,11 +3,20 @@
 import random { Rng }
 import ./geometry { Point }
 import ./route { Route }
-import ./sample_boards { Drawing, Plane, thousandths }
+import ./sample_boards { Drawing, Plane, parts_at, thousandths }
 
 // The way from one chip's branch to the next's: along the top, and then along `plane` and back up.
-// The chip is at the end of a stub, or right on the line. Lengths are in micrometers.
-data Visit { chip: Text, on_top: Int, plane: Plane, below: Int, stub: Int }
+// The chip is at the end of a stub, or right on the line. Lengths are in micrometers. There may be
+// a resistor on the line and another at the end of the stub, in thousandths of a picosecond.
+data Visit {
+  chip: Text,
+  on_top: Int,
+  plane: Plane,
+  below: Int,
+  stub: Int,
+  line_resistor: Int,
+  stub_resistor: Int,
+}
 
 // `listed` has each visit's index, in the order that the file gives their chips.
 pub data FlyBy { visits: List<Visit>, listed: List<Int> }
@@ -15,6 +24,7 @@ pub data FlyBy { visits: List<Visit>, listed: List<Int> }
 pub fn FlyBy.drawing(self) -> Drawing {
   sender = Point { x: 0, y: 0, depth: 0 }
   var here = sender, pads = List<Point>(), segments = List<geometry.Segment>()
+  var resistors = List<(Point, Int)>()
   for visit in @visits {
     down = Point { ..here, x: here.x + visit.on_top * 1000 }
     up = Point { ..down, x: down.x + visit.below * 1000 }
@@ -26,10 +36,13 @@ pub fn FlyBy.drawing(self) -> Drawing {
       }.legs()
     )
     pads.push(pad)
+    resistors.push((Point { ..down, depth }, visit.line_resistor))
+    if visit.stub > 0 { resistors.push((pad, visit.stub_resistor)) }
     here = up
   }
 
-  Drawing { sender, receivers: @listed.map(i => pads[i]), names: @chips(), segments }
+  parts = parts_at(resistors.filter(resistor => resistor.1 > 0))
+  Drawing { sender, receivers: @listed.map(i => pads[i]), names: @chips(), segments, parts }
 }
 
 pub fn FlyBy.chips(self) -> List<Text> { @listed.map(i => @visits[i].chip) }
@@ -41,8 +54,10 @@ fn FlyBy.path(self, index: Int) -> Int {
 
 // In millionths of a picosecond, by the figures in boards/delays.json.
 fn FlyBy.delay(self, index: Int) -> Int {
-  @visits[index].stub * 5900 + @visits[..=index].sum(
-    one => one.on_top * 5900 + match one.plane {
+  own = @visits[index]
+  on_stub = if own.stub > 0 { own.stub * 5900 + own.stub_resistor * 1000 } else { 0 }
+  on_stub + @visits[..=index].sum(
+    one => one.line_resistor * 1000 + one.on_top * 5900 + match one.plane {
       :top => one.below * 5900
       :inner => 2 * 1_500_000 + one.below * 6900
       :bottom => 2 * 11_500_000 + one.below * 5900
@@ -150,9 +165,10 @@ pub fn FlyBy.rows(self, group: [FlyBy], tolerance: Int) -> List<Text> {
 }
 
 // The signals are near copies of one line. Any after the first two may stop short of the last
-// chips.
+// chips. About half the groups have resistors.
 pub fn generated_fly_bys(edit rng: Rng) -> List<FlyBy> {
   planes = List.filled_by(1 + rng.below(4), _ => Plane.all[rng.below(3)])
+  most_fs = 600 * rng.below(2)
   List.filled_by(2 + rng.below(3), signal => {
     count = if signal < 2 { planes.size } else { 1 + rng.below(planes.size) }
     visits = List.filled_by(count, i => Visit {
@@ -161,6 +177,8 @@ pub fn generated_fly_bys(edit rng: Rng) -> List<FlyBy> {
       plane: planes[i],
       below: 100 + 50 * rng.below(6),
       stub: rng.below(2) * rng.below(200),
+      line_resistor: rng.below(2) * rng.below(most_fs + 1),
+      stub_resistor: rng.below(2) * rng.below(most_fs + 1),
     })
 
     var listed = List.filled_by(count, i => i)

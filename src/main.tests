@@ -6,7 +6,7 @@ import ./any_angle_model
 import ./fly_by_model { FlyBy, generated_fly_bys }
 import ./geometry { Millimeters, Point, Segment }
 import ./old_checker { CopperTotal, OldChecker }
-import ./sample_boards { Drawing, Plane, SampleGroup, board_file, straight, thousandths }
+import ./sample_boards { Drawing, Plane, SampleGroup, board_file, parts_at, straight, thousandths }
 import ./route
 
 const memory: Str = embed "../boards/memory.json"
@@ -225,13 +225,16 @@ test "the old checker passes a total that's exactly its tolerance short" with sc
 }
 
 // Enlarges a model's drawing to about a millimeter a step, and folds it onto the board's layers.
+// Its parts move to the ends of segments, so that they're on the copper.
 fn on_board(drawing: Drawing) -> Drawing {
+  segments = drawing.segments.map(one => Segment { from: enlarged(one.from), to: enlarged(one.to) })
+  ends = segments.filter(one => one.from != one.to).map(one => one.to)
   Drawing {
     sender: enlarged(drawing.sender),
     receivers: drawing.receivers.map(enlarged),
-    segments: drawing.segments.map(one => Segment {
-      from: enlarged(one.from),
-      to: enlarged(one.to),
+    segments,
+    parts: List.filled_by(min(ends.size, drawing.parts.size), i => {
+      board.Part { ..drawing.parts[i], at: ends[i] }
     }),
   }
 }
@@ -301,8 +304,9 @@ test "a length that would make the signal the late one isn't advised" with scena
 }
 
 // A signal that goes along the top and then along another layer, with a dead end at the sender. Its
-// lengths are in micrometers.
-data Hop { on_top: Int, plane: Plane, below: Int, dead_end: Int }
+// lengths are in micrometers. It may have a resistor at its via, in thousandths of a picosecond,
+// and then has another at the tip of any dead end.
+data Hop { on_top: Int, plane: Plane, below: Int, dead_end: Int, resistor: Int }
 
 fn Hop.drawing(self) -> Drawing {
   sender = Point { x: 0, y: 0, depth: 0 }
@@ -310,14 +314,16 @@ fn Hop.drawing(self) -> Drawing {
   receiver = Point { ..via, y: @below * 1000, depth: @plane.depth }
   tip = Point { ..sender, y: @dead_end * 1000 }
   path = route.Route { corners: [tip, sender, via, Point { ..via, depth: @plane.depth }, receiver] }
-  Drawing { sender, receivers: [receiver], segments: path.legs() }
+  places = [via, tip].filter(place => @resistor > 0 and place != sender)
+  parts = parts_at(places.map(place => (place, @resistor)))
+  Drawing { sender, receivers: [receiver], segments: path.legs(), parts }
 }
 
 fn Hop.path(self) -> Int { @on_top + @plane.depth / 1000 + @below }
 
 // In millionths of a picosecond, by the figures in boards/delays.json.
 fn Hop.delay(self) -> Int {
-  match @plane {
+  @resistor * 1000 + match @plane {
     :top => (@on_top + @below) * 5900
     :inner => @on_top * 5900 + 1_500_000 + @below * 6900
     :bottom => @on_top * 5900 + 11_500_000 + @below * 5900
@@ -392,6 +398,7 @@ fn generated_hop(edit rng: Rng) -> Hop {
     plane: Plane.all[rng.below(3)],
     below: 1 + rng.below(300),
     dead_end: 500 * rng.below(4),
+    resistor: rng.below(2) * rng.below(4000),
   }
 }
 

@@ -1,6 +1,6 @@
 // Writes boards' files for the tests of the whole command.
 import random { Rng }
-import ./board
+import ./board { Part }
 import ./geometry { Millimeters, Point, Segment }
 
 // The layers of boards/delays.json.
@@ -16,6 +16,14 @@ pub data Drawing {
   receivers: List<Point>,
   names: List<Text> = [],
   segments: List<Segment>,
+  parts: List<Part> = [],
+}
+
+// Takes each part's place, and its delay in thousandths of a picosecond.
+pub fn parts_at(places: [(Point, Int)]) -> List<Part> {
+  List.filled_by(places.size, i => {
+    Part { name: "R{i}", at: places[i].0, delay: board.Picoseconds.units(places[i].1) }
+  })
 }
 
 pub data SampleGroup { tolerance_ps: board.Picoseconds, signals: List<Drawing> }
@@ -47,7 +55,8 @@ fn signal_entry(name: Str, drawing: Drawing) -> Text {
   vias = drawing.segments.filter(piece => piece.from.depth != piece.to.depth).map(via_entry)
   """
     \{"name": "{name}", "sender": \{{pad(drawing.sender)}}, {receivers_field(drawing)},
-    "traces": [{traces.join(", ")}], "vias": [{vias.join(", ")}]}
+    "traces": [{traces.join(", ")}], "vias": [{vias.join(", ")}],
+    "parts": [{drawing.parts.map(part_entry).join(", ")}]}
     """
 }
 
@@ -69,6 +78,10 @@ fn via_entry(via: Segment) -> Text {
   "\{\"at\": {place(via.from)}, \"from\": {layer(via.from)}, \"to\": {layer(via.to)}}"
 }
 
+fn part_entry(part: Part) -> Text {
+  "\{\"name\": \"{part.name}\", {pad(part.at)}, \"ps\": {part.delay}}"
+}
+
 fn pad(point: Point) -> Text { "\"layer\": {layer(point)}, \"at\": {place(point)}" }
 
 fn place(point: Point) -> Text {
@@ -80,14 +93,17 @@ fn layer(point: Point) -> Text {
   "\"{plane.name}\""
 }
 
-// The same copper, with its segments in another order and about half of them reversed.
+// The same copper, with its segments and parts in another order, and about half the segments
+// reversed.
 pub fn Drawing.relisted(self, edit rng: Rng) -> Drawing {
   var segments = @segments.map(one => {
     if rng.below(2) == 0 { one } else { Segment { from: one.to, to: one.from } }
   })
 
   rng.shuffle(edit segments)
-  Drawing { ..self, segments }
+  var parts = @parts
+  rng.shuffle(edit parts)
+  Drawing { ..self, segments, parts }
 }
 
 pub fn thousandths(n: Int) -> Text { "{n / 1000}.{(n % 1000).zero_pad(3)}" }
