@@ -125,3 +125,24 @@ def line_of_chips(name, pitch):
 code, report = run("2,000 receivers on one trace", [[line_of_chips("a", 100), line_of_chips("b", 99)]])
 assert code == 1 and report.count("b needs another 0.001 mm on top") == 2000
 assert "would still be" not in report
+
+
+def with_parts(each, places, ps):
+    each["parts"] = [
+        {"name": f"R{i}", "layer": "top", "at": [x / 1000, y / 1000], "ps": ps}
+        for i, (x, y) in enumerate(places)
+    ]
+    return each
+
+
+# The second signal gains 10 micrometers before each receiver, and a part there makes up for it.
+slowed = with_parts(line_of_chips("b", 90), [(i * 90 + 50, 0) for i in range(2000)], 0.059)
+code, report = run("2,000 receivers and 2,000 parts", [[line_of_chips("a", 100), slowed]])
+assert code == 0 and report.count(" 1180.000 ") == 2
+
+# Each turn has a part on the route, and one at the tip of its dead end.
+long = serpentine("long", 10_000, 980, True)
+tips = [[mm * 1000 for mm in trace["to"]] for trace in long["traces"][20_000:]]
+with_parts(long, [(100, 20 * turn) for turn in range(10_000)] + [(round(x), round(y)) for x, y in tips], 1)
+code, report = run("20,000 parts on 30,000 segments", [[long]])
+assert code == 0 and " 69000.000 " in report

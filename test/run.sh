@@ -14,6 +14,7 @@ expect_report matched 0
 expect_report memory 1
 expect_report faults 1
 expect_report address 1
+expect_report resistor 1
 
 # A report that couldn't be written mustn't look like a board that passed.
 if [ -c /dev/full ]; then
