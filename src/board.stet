@@ -31,11 +31,12 @@ pub data Signal {
 pub data Group { name: Name, tolerance: GivenDelay, signals: List<Signal> }
 pub data Board { layers: List<Layer>, groups: List<Group> }
 
-// The two differ only in the order and direction of segments.
+// The two differ only in the order and direction of segments, and the order of parts.
 pub spec fn Signal.is_relisted_as(self, other: Signal) -> Bool {
   @name == other.name
     and @sender == other.sender
     and @receivers == other.receivers
+    and is_permutation(@parts, other.parts)
     and any flipped: List<Segment> {
       geometry.has_same_ends(@segments, flipped) and is_permutation(flipped, other.segments)
     }
@@ -235,6 +236,17 @@ fn refuse_shared_places(sender: Point, receivers: [Receiver]) {
 // A part that's off the copper would never be counted. But it may be in the gap of a broken signal,
 // so a fault is left to be reported.
 fn refuse_stray_parts(signal: Signal) {
+  spec has_stray = any part in signal.parts {
+    not geometry.is_copper(geometry.Spot.at(part.at), signal.segments)
+  }
+
+  spec goals = signal.receivers.map(receiver => receiver.at)
+  claim if fails {
+    has_stray and trace_routes(signal.sender, goals, signal.segments) is :routed(_, _)
+  } else if has_stray {
+    trace_routes(signal.sender, goals, signal.segments) is :faulty(_)
+  }
+
   if signal.parts.is_empty() { return }
 
   runs = geometry.runs_of(signal.segments)

@@ -80,9 +80,9 @@ fn findings_for(
   GroupFindings { name: group.name, tolerance: group.tolerance, rows }
 }
 
-// Reordering or reversing any signal's segments changes no finding, and so neither the report, its
-// pass lists nor the exit code. That's given the same totals from the old checker, which is Python
-// and can only be tested.
+// Reordering or reversing any signal's segments, or reordering its parts, changes no finding, and
+// so neither the report, its pass lists nor the exit code. That's given the same totals from the
+// old checker, which is Python and can only be tested.
 pub proof fn listing_is_ignored(
   layout: Board,
   other: Board,

@@ -211,7 +211,17 @@ fn Fraction.over_common_denominator(self, other: Fraction) -> (i128, i128) {
 
 // The point is in the box that has these two corners. If all three are on one run, it's on the
 // stretch from one to the other.
+pub spec fn Point.lies_between(self, a: Spot, b: Spot) -> Bool {
+  straddle_zero(a.x_excess.scaled(a.point.x - @x), b.x_excess.scaled(b.point.x - @x))
+    and straddle_zero(a.y_excess.scaled(a.point.y - @y), b.y_excess.scaled(b.point.y - @y))
+    and straddle_zero(a.point.depth - @depth, b.point.depth - @depth)
+}
+
+spec fn straddle_zero(a: Int, b: Int) -> Bool { a <= 0 <= b or b <= 0 <= a }
+
 pub fn Point.is_between(self, a: Spot, b: Spot) -> Bool {
+  claim result == @lies_between(a, b)
+
   (a_up, b_up) = (a.rounded_up(), b.rounded_up())
   min(a_up.0, b_up.0) <= @x <= max(a.point.x, b.point.x)
     and min(a_up.1, b_up.1) <= @y <= max(a.point.y, b.point.y)

@@ -39,9 +39,9 @@ spec fn Verdict.arrival(self) -> Arrival {
 }
 
 fn connection_of(signal: Signal) -> Connection {
-  // The claims below rest on this, so it mustn't leave out a receiver or any copper.
+  // The claims below rest on this, so it mustn't leave out a receiver, a part or any copper.
   spec pads = signal.receivers.map(receiver => receiver.at)
-  claim result.is_true_of(geometry.runs_of(signal.segments), signal.sender, pads)
+  claim result.is_true_of(geometry.runs_of(signal.segments), signal.sender, pads, signal.parts)
 
   trace_routes(
     signal.sender,
@@ -128,7 +128,9 @@ pub proof fn listing_is_ignored(group: Group, other: Group, delays: Delays) {
 }
 
 proof fn one_arrival(signal: Signal, other: Signal, a: Arrival, b: Arrival, delays: Delays) {
-  require signal.is_relisted_as(other), connection_of(signal) returns _
+  require signal.is_relisted_as(other),
+    connection_of(signal) returns _,
+    connection_of(other) returns _
   require is_arrival_of(a, signal, delays), is_arrival_of(b, other, delays)
 
   claim a == b
@@ -141,6 +143,9 @@ proof fn one_arrival(signal: Signal, other: Signal, a: Arrival, b: Arrival, dela
   } by {
     geometry.one_standard_listing(signal.segments, flipped, other.segments)
   }
+
+  pads = signal.receivers.map(receiver => receiver.at)
+  route.parts_only_add_delay(signal.sender, pads, signal.segments, signal.parts, other.parts)
 }
 
 spec fn are_within(standings: [Standing], others: [Standing], tolerance: Int) -> Bool {

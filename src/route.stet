@@ -29,7 +29,13 @@ pub fn Route.length_nm(self) -> Int { @legs().sum(leg => leg.from.distance_to(le
 pub type Connection = routed(List<Route>, List<Section>) | faulty(Fault)
 
 // Just one of these cases can be true of any copper.
-pub spec fn Connection.is_true_of(self, runs: [Run], sender: Point, receivers: [Point]) -> Bool {
+pub spec fn Connection.is_true_of(
+  self,
+  runs: [Run],
+  sender: Point,
+  receivers: [Point],
+  parts: [Part],
+) -> Bool {
   is_through = every receiver in receivers { are_joined(runs, pad(sender), pad(receiver)) }
   match self {
     :faulty(:looped(_)) => has_loop(runs)
@@ -39,14 +45,21 @@ pub spec fn Connection.is_true_of(self, runs: [Run], sender: Point, receivers: [
       and is_through
       and is_all_joined(runs, pad(sender))
       and routes.size == receivers.size
-      and every i, route in routes { route.is_only_way(runs, sender, receivers[i]) }
+      and every i, route in routes { route.is_only_way(runs, sender, receivers[i], parts) }
   }
 }
 
-pub spec fn Route.is_only_way(self, runs: [Run], sender: Point, receiver: Point) -> Bool {
+pub spec fn Route.is_only_way(
+  self,
+  runs: [Run],
+  sender: Point,
+  receiver: Point,
+  parts: [Part],
+) -> Bool {
   every way: Way {
     if ways.leads(runs, way.stops, pad(sender), pad(receiver)) {
       @corners == ways.corners_of(way.stops)
+        and @parts_delay.units == ways.delay_of_parts(runs, way.stops, parts)
     }
   }
 }
@@ -58,9 +71,13 @@ pub fn trace_routes(
   parts: [Part] = [],
 ) -> Connection {
   // Every loop and gap is found, and none is reported that isn't there.
-  claim runs_of(segments) returns _ and result.is_true_of(runs_of(segments), sender, receivers)
+  claim runs_of(segments) returns _
+    and result.is_true_of(runs_of(segments), sender, receivers, parts)
 
-  routes_along(runs_of(segments), sender, receivers, parts) catch fault { :faulty(fault) }
+  runs = runs_of(segments)
+  found = trails_along(runs, sender, receivers) catch fault { return :faulty(fault) }
+  places = places_on(runs, parts)
+  :routed(found.trails.map(nodes => found.wiring.route_on(nodes, parts, places)), found.sections)
 }
 
 // Reversing any of the segments, and then putting them in any order, gives the same routes, or the
@@ -71,38 +88,70 @@ pub proof fn listing_is_ignored(
   listed: [Segment],
   flipped: [Segment],
   shuffled: [Segment],
+  parts: [Part],
 ) {
   require geometry.has_same_ends(listed, flipped), is_permutation(flipped, shuffled)
 
-  claim if trace_routes(sender, receivers, listed) returns connection {
-    trace_routes(sender, receivers, shuffled) == connection
+  claim if trace_routes(sender, receivers, listed, parts) returns connection {
+    trace_routes(sender, receivers, shuffled, parts) == connection
   }
 
   geometry.one_standard_listing(listed, flipped, shuffled)
 }
 
-// Whatever copper is added to a sound connection, its routes stay exactly as they were, unless
-// there's now a loop or loose copper. A dead end is neither, so it never adds to a delay.
+// Other parts, or none, give the same fault, or the same corners and sections. The same parts in
+// another order change nothing at all.
+pub proof fn parts_only_add_delay(
+  sender: Point,
+  receivers: [Point],
+  segments: [Segment],
+  parts: [Part],
+  others: [Part],
+) {
+  claim if trace_routes(sender, receivers, segments, parts) returns a
+      and trace_routes(sender, receivers, segments, others) returns b {
+    a.has_the_shape_of(b) and if is_permutation(parts, others) { a == b }
+  }
+}
+
+pub spec fn Connection.has_the_shape_of(self, other: Connection) -> Bool {
+  match self {
+    :faulty(_) => self == other
+    :routed(routes, sections) => other is :routed(other_routes, other_sections)
+      and other_sections == sections
+      and other_routes.size == routes.size
+      and every i, route in routes { route.corners == other_routes[i].corners }
+  }
+}
+
+// Whatever copper is added to a sound connection, and whatever parts are put on the new copper, its
+// routes stay exactly as they were, unless there's now a loop or loose copper. A dead end is
+// neither, so it never adds to a delay.
 pub proof fn dead_ends_are_ignored(
   sender: Point,
   receivers: [Point],
   segments: [Segment],
   more: [Segment],
+  parts: [Part],
+  added: [Part],
+  all_parts: [Part],
 ) {
   require every segment in segments { more.has(segment) }
+  require all_parts == parts + added
+  require every part in added { not geometry.is_copper(Spot.at(part.at), segments) }
 
-  claim if trace_routes(sender, receivers, segments) returns :routed(routes, _)
-      and trace_routes(sender, receivers, more) returns connection {
+  claim if trace_routes(sender, receivers, segments, parts) returns :routed(routes, _)
+      and trace_routes(sender, receivers, more, all_parts) returns connection {
     (connection is :routed(after, _) and after == routes)
       or has_loop(runs_of(more))
       or not is_all_joined(runs_of(more), pad(sender))
   }
 
-  if trace_routes(sender, receivers, segments) returns :routed(routes, _)
-      and trace_routes(sender, receivers, more) returns _ {
+  if trace_routes(sender, receivers, segments, parts) returns :routed(routes, _)
+      and trace_routes(sender, receivers, more, all_parts) returns _ {
     (runs, longer) = (runs_of(segments), runs_of(more))
-    prove every i, route in routes { route.is_a_way(longer, sender, receivers[i]) } by {
-      route_survives(route, sender, receivers[i], runs, segments, longer, more)
+    prove every i, route in routes { route.is_a_way(longer, sender, receivers[i], all_parts) } by {
+      route_survives(route, sender, receivers[i], runs, segments, longer, more, parts, added)
     }
   }
 }
@@ -113,20 +162,36 @@ pub proof fn other_receivers_are_ignored(
   receivers: [Point],
   index: Size,
   segments: [Segment],
+  parts: [Part],
 ) {
   require index < receivers.size
 
-  claim if trace_routes(sender, receivers, segments) returns :routed(routes, _)
-      and trace_routes(sender, [receivers[index]], segments) returns alone {
+  claim if trace_routes(sender, receivers, segments, parts) returns :routed(routes, _)
+      and trace_routes(sender, [receivers[index]], segments, parts) returns alone {
     alone is :routed(only, _) and only == [routes[index]]
   }
 }
 
-fn routes_along(runs: [Run], sender: Point, receivers: [Point], parts: [Part]) -> Connection {
+// The one trail through the wiring to each receiver. Parts play no role in finding it.
+data Tracing { wiring: Wiring, trails: List<List<Int>>, sections: List<Section> }
+
+fn trails_along(runs: [Run], sender: Point, receivers: [Point]) -> Tracing {
   proved require geometry.are_apart(runs)
 
-  claim if succeeds { result.is_true_of(runs, sender, receivers) }
-  claim if fails fault { Connection.faulty(fault).is_true_of(runs, sender, receivers) }
+  claim if succeeds {
+    not has_loop(runs)
+      and is_all_joined(runs, pad(sender))
+      and result.wiring.runs == runs
+      and result.trails.size == receivers.size
+      and every i, receiver in receivers {
+        are_joined(runs, pad(sender), pad(receiver))
+          and result.wiring.is_only_trail(result.trails[i], sender, receiver)
+      }
+  }
+
+  claim if fails fault {
+    Connection.faulty(fault).is_true_of(runs, sender, receivers, [])
+  }
 
   var wiring = Wiring.of(runs)
   start = wiring.attach_pad(sender, runs)
@@ -160,17 +225,12 @@ fn routes_along(runs: [Run], sender: Point, receivers: [Point], parts: [Part]) -
 
   // With no loops, those are the only paths there are.
   trails = wiring.forest.trails(start, goals, wiring.node_count())
-  places = places_on(runs, parts)
-  routes = trails.map(nodes => Route {
-    corners: wiring.corners_on(nodes),
-    parts_delay: delay_at(wiring.places_passed(nodes, places), parts),
-  })
-
-  prove every i, route in routes { route.is_only_way(runs, sender, receivers[i]) } by {
-    trail_is_the_only_way(wiring, trails[i], pad(sender), pad(receivers[i]))
+  prove every i, nodes in trails { wiring.is_only_trail(nodes, sender, receivers[i]) } by {
+    trail_is_the_only_way(wiring, nodes, pad(sender), pad(receivers[i]))
   }
 
-  :routed(routes, sections_of(trails, node => wiring.spot_at(node)))
+  sections = sections_of(trails, node => wiring.spot_at(node))
+  Tracing { wiring, trails, sections }
 }
 
 // A graph with no cycles, which links each run to the spots where it meets a pad or another run.
@@ -342,6 +402,24 @@ fn Wiring.tip_at_gap(
   })
 }
 
+fn Wiring.route_on(self, nodes: [Int], parts: [Part], places: [List<Point>]) -> Route {
+  proved require are_places_of(places, @runs, parts)
+
+  spec stops = nodes.map(node => @stop_at(node))
+  claim result.corners == ways.corners_of(stops)
+  claim result.parts_delay.units == ways.delay_of_parts(@runs, stops, parts)
+
+  passed = @places_passed(nodes, places)
+  prove every part in parts { passed.has(part.at) == ways.passes(@runs, stops, part.at) } by {
+    prove every i in 0..nodes.size {
+      @finds_at(nodes, places, i, part.at) == ways.passes_at(@runs, stops, i, part.at)
+    }
+  }
+
+  units = parts.sum(part => if passed.has(part.at) { part.delay.units } else { 0 })
+  Route { corners: @corners_on(nodes), parts_delay: Picoseconds.units(units) }
+}
+
 fn Wiring.corners_on(self, nodes: [Int]) -> List<Point> {
   claim result == ways.corners_of(nodes.map(node => @stop_at(node)))
 
@@ -355,6 +433,8 @@ fn Wiring.corners_on(self, nodes: [Int]) -> List<Point> {
 
 // For each run, the places on it that have a part.
 fn places_on(runs: [Run], parts: [Part]) -> List<List<Point>> {
+  claim are_places_of(result, runs, parts)
+
   places = parts.map(part => part.at)
   runs.map(run => places.filter(place => run.has(place)))
 }
@@ -362,17 +442,28 @@ fn places_on(runs: [Run], parts: [Part]) -> List<List<Point>> {
 // A route only uses a run from the spot where it enters to the one where it leaves. Those are
 // exact, and its corners aren't.
 fn Wiring.places_passed(self, nodes: [Int], places: [List<Point>]) -> Set<Point> {
+  claim every point: Point {
+    result.has(point) == any i in 0..nodes.size { @finds_at(nodes, places, i, point) }
+  }
+
   var passed = Set<Point>()
   for i in 1..nodes.size - 1 {
+    invariant every point: Point {
+      passed.has(point) == any j in 0..i { @finds_at(nodes, places, j, point) }
+    }
+
     if nodes[i] >= @run_count { continue }
-    for place in places[nodes[i]] {
+    spec before = passed
+    for done, place in places[nodes[i]] {
+      invariant every point: Point {
+        passed.has(point)
+          == (before.has(point)
+            or (places[nodes[i]][..done].has(point) and @finds_at(nodes, places, i, point)))
+      }
+
       if place.is_between(@spot_at(nodes[i - 1]), @spot_at(nodes[i + 1])) { passed.add(place) }
     }
   }
 
   passed
-}
-
-fn delay_at(places: Set<Point>, parts: [Part]) -> PartsDelay {
-  Picoseconds.units(parts.sum(part => if places.has(part.at) { part.delay.units } else { 0 }))
 }

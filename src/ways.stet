@@ -1,5 +1,6 @@
 // What it means for copper to be joined, looped or broken. These are the terms of the claims about
 // routes, and none of this runs.
+import ./board { Part }
 import ./geometry { Point, Run, Spot }
 
 // A run is known by its index.
@@ -46,4 +47,22 @@ pub spec fn is_all_joined(runs: [Run], from: Stop) -> Bool {
 
 pub spec fn corners_of(stops: [Stop]) -> [Point] {
   stops.flat_map(stop => if stop is :spot(spot) { [spot.point] } else { [] })
+}
+
+// At this stop, the way goes along a run that holds the point, and doesn't turn off before it.
+pub spec fn passes_at(runs: [Run], stops: [Stop], i: Int, point: Point) -> Bool {
+  0 < i < stops.size - 1
+    and lies_on(runs, pad(point), stops[i])
+    and stops[i - 1] is :spot(from)
+    and stops[i + 1] is :spot(to)
+    and point.lies_between(from, to)
+}
+
+pub spec fn passes(runs: [Run], stops: [Stop], point: Point) -> Bool {
+  any i in 0..stops.size { passes_at(runs, stops, i, point) }
+}
+
+// Each part that the way passes counts once. This is in thousandths of a picosecond.
+pub spec fn delay_of_parts(runs: [Run], stops: [Stop], parts: [Part]) -> Int {
+  parts.sum(part => if passes(runs, stops, part.at) { part.delay.units } else { 0 })
 }

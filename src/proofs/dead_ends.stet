@@ -69,10 +69,72 @@ proof fn corners_stay(stops: [Stop], runs: [Run], longer: [Run]) {
   claim ways.corners_of(stops.map(stop => moved(stop, runs, longer))) == ways.corners_of(stops)
 }
 
-spec fn Route.is_a_way(self, runs: [Run], sender: Point, receiver: Point) -> Bool {
+proof fn passes_the_same(stops: [Stop], runs: [Run], longer: [Run], i: Int, point: Point) {
+  require ways.is_way(runs, stops)
+  require every index, run in runs {
+    moved(:run(index), runs, longer) is :run(at)
+      and 0 <= at < longer.size
+      and longer[at].includes(run)
+  }
+
+  claim ways.passes_at(longer, stops.map(stop => moved(stop, runs, longer)), i, point)
+    == ways.passes_at(runs, stops, i, point)
+
+  if 0 < i < stops.size - 1
+      and stops[i - 1] is :spot(from)
+      and stops[i] is :run(index)
+      and stops[i + 1] is :spot(to)
+      and moved(stops[i], runs, longer) is :run(at)
+      and point.lies_between(from, to) {
+    geometry.holds_the_same_between(longer[at], runs[index], from, to, point)
+  }
+}
+
+proof fn parts_stay(
+  stops: [Stop],
+  runs: [Run],
+  segments: [Segment],
+  longer: [Run],
+  more: [Segment],
+  parts: [Part],
+  added: [Part],
+) {
+  require geometry.are_runs_of(runs, segments), geometry.are_runs_of(longer, more)
+  require (every segment in segments { more.has(segment) }), ways.is_way(runs, stops)
+  require every part in added {
+    every run in runs { not run.holds(Spot.at(part.at)) }
+  }
+
+  spec after = stops.map(stop => moved(stop, runs, longer))
+  claim ways.delay_of_parts(longer, after, parts + added) == ways.delay_of_parts(runs, stops, parts)
+
+  prove every index, run in runs {
+    moved(:run(index), runs, longer) is :run(at)
+      and 0 <= at < longer.size
+      and longer[at].includes(run)
+  } by {
+    geometry.run_is_included(runs, index, segments, longer, more)
+  }
+
+  prove every point: Point {
+    ways.passes(longer, after, point) == ways.passes(runs, stops, point)
+  } by {
+    prove every i in 0..stops.size {
+      ways.passes_at(longer, after, i, point) == ways.passes_at(runs, stops, i, point)
+    } by {
+      passes_the_same(stops, runs, longer, i, point)
+    }
+  }
+
+  prove ways.delay_of_parts(longer, after, parts) == ways.delay_of_parts(runs, stops, parts)
+  prove ways.delay_of_parts(longer, after, added) == 0
+}
+
+spec fn Route.is_a_way(self, runs: [Run], sender: Point, receiver: Point, parts: [Part]) -> Bool {
   any way: Way {
     ways.leads(runs, way.stops, pad(sender), pad(receiver))
       and ways.corners_of(way.stops) == @corners
+      and ways.delay_of_parts(runs, way.stops, parts) == @parts_delay.units
   }
 }
 
@@ -84,12 +146,19 @@ proof fn route_survives(
   segments: [Segment],
   longer: [Run],
   more: [Segment],
+  parts: [Part],
+  added: [Part],
 ) {
   require geometry.are_runs_of(runs, segments), geometry.are_runs_of(longer, more)
   require every segment in segments { more.has(segment) }
-  require are_joined(runs, pad(sender), pad(receiver)), route.is_only_way(runs, sender, receiver)
+  require every part in added {
+    every run in runs { not run.holds(Spot.at(part.at)) }
+  }
 
-  spec is_kept = route.is_a_way(longer, sender, receiver)
+  require are_joined(runs, pad(sender), pad(receiver)),
+    route.is_only_way(runs, sender, receiver, parts)
+
+  spec is_kept = route.is_a_way(longer, sender, receiver, parts + added)
   claim is_kept
 
   prove every first: Way {
@@ -97,5 +166,6 @@ proof fn route_survives(
   } by {
     way_survives(first.stops, runs, segments, longer, more)
     corners_stay(first.stops, runs, longer)
+    parts_stay(first.stops, runs, segments, longer, more, parts, added)
   }
 }

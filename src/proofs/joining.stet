@@ -400,6 +400,19 @@ pub proof fn holds_what_it_includes(run: Run, part: Run, spot: Spot) {
   holds_part_of_its_line(part, spot)
 }
 
+pub proof fn holds_the_same_between(run: Run, inner: Run, a: Spot, b: Spot, point: Point) {
+  require run.includes(inner), inner.holds(a), inner.holds(b), point.lies_between(a, b)
+
+  claim run.holds(Spot.at(point)) == inner.holds(Spot.at(point))
+
+  spot = Spot.at(point)
+  holds_part_of_its_line(run, spot)
+  holds_part_of_its_line(inner, spot)
+  passes_what_it_reaches(inner, spot)
+  if inner.from.depth == inner.to.depth { reaches_along_a_trace(inner, spot) }
+  prove point.is_between(a, b)
+}
+
 pub proof fn a_turn_stays_a_turn(
   runs: [Run],
   segments: [Segment],

@@ -176,3 +176,26 @@ proof fn trail_is_the_only_way(wiring: Wiring, nodes: [Int], from: Stop, to: Sto
     )
   }
 }
+
+spec fn Wiring.finds_at(self, nodes: [Int], places: [List<Point>], i: Int, point: Point) -> Bool {
+  0 < i < nodes.size - 1
+    and 0 <= nodes[i] < min(@run_count, places.size)
+    and places[nodes[i]].has(point)
+    and @stop_at(nodes[i - 1]) is :spot(from)
+    and @stop_at(nodes[i + 1]) is :spot(to)
+    and point.lies_between(from, to)
+}
+
+spec fn are_places_of(places: [List<Point>], runs: [Run], parts: [Part]) -> Bool {
+  places.size == runs.size and every i, run in runs {
+    every part in parts { places[i].has(part.at) == run.holds(Spot.at(part.at)) }
+  }
+}
+
+spec fn Wiring.is_only_trail(self, nodes: [Int], sender: Point, receiver: Point) -> Bool {
+  every way: Way {
+    if ways.leads(@runs, way.stops, pad(sender), pad(receiver)) {
+      way.stops == nodes.map(node => @stop_at(node))
+    }
+  }
+}
