@@ -410,11 +410,7 @@ fn Wiring.route_on(self, nodes: [Int], parts: [Part], places: [List<Point>]) -> 
   claim result.parts_delay.units == ways.delay_of_parts(@runs, stops, parts)
 
   passed = @places_passed(nodes, places)
-  prove every part in parts { passed.has(part.at) == ways.passes(@runs, stops, part.at) } by {
-    prove every i in 0..nodes.size {
-      @finds_at(nodes, places, i, part.at) == ways.passes_at(@runs, stops, i, part.at)
-    }
-  }
+  prove every part in parts { passed.has(part.at) == ways.passes(@runs, stops, part.at) }
 
   units = parts.sum(part => if passed.has(part.at) { part.delay.units } else { 0 })
   Route { corners: @corners_on(nodes), parts_delay: Picoseconds.units(units) }

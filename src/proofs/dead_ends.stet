@@ -126,6 +126,7 @@ proof fn parts_stay(
     }
   }
 
+  // So the old parts count as they did, and the way passes none of the new ones.
   prove ways.delay_of_parts(longer, after, parts) == ways.delay_of_parts(runs, stops, parts)
   prove ways.delay_of_parts(longer, after, added) == 0
 }
