@@ -1,6 +1,6 @@
 # trace-delay
 
-Checks that related signals on a board arrive together. It traces each signal from its sender to each of its receivers, adds up your delays for the layers and vias on that route, and says how much trace each early signal needs. It also calls the older Python checker, which adds up all of a connection's copper, and compares the two pass lists.
+Checks that related signals on a board arrive together. It traces each signal from its sender to each of its receivers, adds up your delays for the layers, vias and parts on that route, and says how much trace each early signal needs. It also calls the older Python checker, which adds up all of a connection's copper, and compares the two pass lists.
 
 ## Running it
 Building needs Python 3.11 or later and a C compiler. Keep the program and its `.foreign` folder together.
@@ -62,6 +62,31 @@ A signal's routes divide into sections at each receiver, and wherever two of the
 
 Advice never moves the latest arrival. So "would still be" can mean that the signal has to be rerouted, or that other signals have to be lengthened. Here, any more length before U1 would make A1 the latest at U2.
 
+## Resistors and connectors
+A signal may list the `parts` that hold it up, with `receiver` or `receivers`. This is DQ0 of the made-up boards/resistor.json. A part isn't copper and joins nothing, so the trace is drawn through it.
+
+```json
+{
+  "name": "DQ0",
+  "sender": {"layer": "top", "at": [0, 0]},
+  "receiver": {"layer": "top", "at": [30, 0]},
+  "traces": [{"layer": "top", "from": [0, 0], "to": [30, 0]}],
+  "parts": [{"name": "R12", "layer": "top", "at": [12, 0], "ps": 9}]
+}
+```
+
+DQ1 is just as long, but has no resistor:
+
+    data: NOT MATCHED within 3.000 ps
+      signal  copper mm  old check  path mm  delay ps  early ps  timing
+      DQ0        30.000  pass        30.000   186.000     0.000  pass
+      DQ1        30.000  pass        30.000   177.000     9.000  EARLY
+      DQ1 needs another 1.017 to 1.525 mm on top
+
+A part's `ps` counts once at each receiver whose route passes it, even at a pad, a corner or a via. So a part between two chips delays only the second, and **a part on a dead end adds nothing.** `ps` is from 0 to 1,000,000, with up to 3 decimal places.
+
+Several parts may share a place, and different signals' parts may share a name. A part is refused if its signal has another with that name, if the board lacks its layer, or if it isn't on a center line of its signal's copper. In that last case, a broken or looped signal has its fault reported instead.
+
 ## The files
 A board gives each layer's depth, and groups of signals. Lengths are in millimeters, with up to 6 decimal places, and within 1,000 mm of the origin. `tolerance_mm` is for the old checker.
 
@@ -95,14 +120,15 @@ The delays are in picoseconds, with up to 3 decimal places. Each of the board's 
 ## What's proved
 The proofs start from the board and delays as they were read, and end at the verdicts and the exit code. They hold for every call that returns, and it isn't proved that the program never panics.
 
-Copper means one signal's center lines, at any angle and with exact crossings, and copper that's drawn twice counts once. So a short between two signals isn't seen, and nor are traces that touch only at their edges. src/ways.stet defines a way and a loop.
+Copper means one signal's center lines, at any angle and with exact crossings, and copper that's drawn twice counts once. So a short between two signals isn't seen, and nor are traces that touch only at their edges. src/ways.stet defines a way, a loop and which parts a way passes.
 
 - **Gaps and loops.** A connection is called looped just if its copper has a loop. Otherwise it's called broken just if one of its receivers, or some of the copper, isn't joined to the sender. Neither kind passes, and its group isn't matched.
-- **Dead ends.** Any other connection's route to each receiver is the only way there from its sender. Adding copper to it leaves the routes, and so the delays, exactly as they were, unless that makes a loop or loose copper.
+- **Dead ends.** Any other connection's route to each receiver is the only way there from its sender. Adding copper to it, and parts that are only on the new copper, leaves the routes, and so the delays, exactly as they were, unless that makes a loop or loose copper.
 - **Other receivers.** A sound signal's route to a receiver, and so its delay there, is exactly what it would be if that were its only receiver.
-- **Delays.** A signal's delay at a receiver is the sum of your figures for the stretches and passages on its route there, with each stretch rounded down to a nanometer. A board that has been read is only refused by the timing check if a route lacks a figure, or is too long to add up.
+- **Delays.** A signal's delay at a receiver is the sum of your figures for the stretches, passages and parts on its route there, with each stretch rounded down to a nanometer. Each part that the route passes counts once, and no other counts. A board that has been read is only refused by the timing check if a route lacks a figure, or is too long to add up.
+- **Parts.** With any parts or none, a connection has the same fault at the same place, or the same routes and sections. The reader's check on where parts are refuses a signal just if it's sound and has a part that's off its copper.
 - **Matching.** A signal that isn't broken or looped passes just if, at each of its receivers, it arrives within its own group's tolerance of the latest such signal in the group that has that receiver. So two that pass are never further apart than that at a receiver that both have.
-- **Order and direction.** Reordering or reversing a signal's segments gives the same routes and sections, or the same fault at the same place. Two boards that differ only in that way, and that both get a report, get the same verdicts, table, pass lists and exit code, provided that the old checker gives them the same totals.
+- **Order and direction.** Reordering or reversing a signal's segments gives the same routes and sections, or the same fault at the same place. Two boards that differ only in that way or in the order of their parts, and that both get a report, get the same verdicts, table, pass lists and exit code, provided that the old checker gives them the same totals.
 - **The exit code.** It's 0 after a report just if every group is matched, and 1 just if one isn't. The old checker's answer never changes a verdict.
 - **Advice for one receiver.** Given how early a signal is and a layer's delay, the advised range has exactly the lengths, in whole micrometers, that bring it into tolerance without making it later than the latest. When there are none, the report says "just under", and that's only tested.
 - **Advice by section.** Given a signal's sections and how early it is at each receiver, all the advised lengths together make it nowhere later than the latest. It's then within tolerance just where it isn't called still early. Each length delays at least one receiver that was early. Finding the sections is only tested, and so is that none that needs a length is skipped.
@@ -113,10 +139,10 @@ Copper means one signal's center lines, at any angle and with exact crossings, a
 - The Python checker answered for the board's signals. It runs in a sandbox.
 
 ## What's only tested
-- Reading the two files, including which receivers are refused, and that the reader and the Python checker ignore order and direction. Generated boards are shuffled and run through the whole command, with the real Python.
+- Reading the two files, including which receivers are refused, a part's name, layer and limits, and that the reader checks where each signal's parts are. So is that the reader and the Python checker ignore order and direction, and that the Python checker ignores parts. Generated boards are shuffled and run through the whole command, with the real Python.
 - The report's words, rounding, path lengths and pass lists, and that the advice is worked out from the right lead and layer. The whole report is compared with a plain model on generated boards.
 - The sections, their layers and their order. A model checks them on generated drawings at any angle. Another checks the table and the advice on generated lines that visit several chips, and that advice is then added to the copper and checked again.
 - The place that's given for a fault. Two separate models check it, and the routes too, on thousands of generated drawings. One walks a grid at multiples of 45°, and the other takes any angle, out to the largest coordinates. A nick that's cut anywhere in a generated route has to be reported at the nick.
 - The Python checker's totals and verdicts, and exit codes 2 and 3.
 
-A board of 2,000 signals and 250,000 segments takes a second or two. The time for one signal can grow with the square of its segments. A meander of 30,000 takes up to two seconds, and 30,000 that all fan out from one point take over twenty. A signal's time and memory also grow with its receivers times its segments. Two such meanders take under two seconds with 200 receivers each, but about ten seconds and 2.7 GB with 2,000.
+A board of 2,000 signals and 250,000 segments takes a second or two. The time for one signal can grow with the square of its segments. A meander of 30,000 takes up to two seconds, and 30,000 that all fan out from one point take over twenty. A signal's time and memory also grow with its receivers times its segments. Two such meanders take under two seconds with 200 receivers each, but about ten seconds and 2.7 GB with 2,000. Time also grows with a signal's parts times its segments, and 20,000 parts on one such meander take about two seconds.
