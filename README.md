@@ -118,20 +118,20 @@ The delays are in picoseconds, with up to 3 decimal places. Each of the board's 
 ```
 
 ## What's proved
-The proofs start from the board and delays as they were read, and end at the verdicts and the exit code. They hold for every call that returns, and it isn't proved that the program never panics.
+The proofs start from the board and delays as they were read, and end at the results and the exit code. Reading the files is only tested, and so is turning the results into the report's words and figures. It isn't proved that the program always finishes without a panic.
 
-Copper means one signal's center lines, at any angle and with exact crossings, and copper that's drawn twice counts once. So a short between two signals isn't seen, and nor are traces that touch only at their edges. src/ways.stet defines a way, a loop and which parts a way passes.
+Copper means one signal's center lines, at any angle and with exact crossings, and copper that's drawn twice counts once. So a short between two signals isn't seen, and nor are traces that touch only at their edges. A signal is *sound* if it's neither broken nor looped. The exact definitions are in src/ways.stet.
 
-- **Gaps and loops.** A connection is called looped just if its copper has a loop. Otherwise it's called broken just if one of its receivers, or some of the copper, isn't joined to the sender. Neither kind passes, and its group isn't matched.
-- **Dead ends.** Any other connection's route to each receiver is the only way there from its sender. Adding copper to it, and parts that are only on the new copper, leaves the routes, and so the delays, exactly as they were, unless that makes a loop or loose copper.
-- **Other receivers.** A sound signal's route to a receiver, and so its delay there, is exactly what it would be if that were its only receiver.
-- **Delays.** A signal's delay at a receiver is the sum of your figures for the stretches, passages and parts on its route there, with each stretch rounded down to a nanometer. Each part that the route passes counts once, and no other counts. A board that has been read is only refused by the timing check if a route lacks a figure, or is too long to add up.
-- **Parts.** With any parts or none, a connection has the same fault at the same place, or the same routes and sections. The reader's check on where parts are refuses a signal just if it's sound and has a part that's off its copper.
-- **Matching.** A signal that isn't broken or looped passes just if, at each of its receivers, it arrives within its own group's tolerance of the latest such signal in the group that has that receiver. So two that pass are never further apart than that at a receiver that both have.
-- **Order and direction.** Reordering or reversing a signal's segments gives the same routes and sections, or the same fault at the same place. Two boards that differ only in that way or in the order of their parts, and that both get a report, get the same verdicts, table, pass lists and exit code, provided that the old checker gives them the same totals.
-- **The exit code.** It's 0 after a report just if every group is matched, and 1 just if one isn't. The old checker's answer never changes a verdict.
+- **Gaps and loops.** A signal is called looped exactly when its copper has a loop. Otherwise it's called broken exactly when a receiver, or some of the copper, isn't joined to the sender. Neither kind passes, and its group isn't matched. It isn't proved that the place given is near the fault.
+- **Routes.** A sound signal's route to each receiver is the only way there from its sender. That route, and so its delay, is exactly what it would be if that were its only receiver.
+- **Dead ends.** Adding copper to a sound signal leaves its routes and delays exactly as they were, unless it makes a loop or isn't joined on. Parts that are only on the new copper change nothing either.
+- **Delays.** A signal's delay at a receiver is the sum of your figures for the stretches, passages and parts on its route there, with each stretch rounded down to a nanometer. Each part on the route counts once, and no other part counts. Once the files are read, the timing check only refuses a board if a route lacks a figure, or is too long to add up.
+- **Parts.** Parts never change a route's path, the sections, a fault or its place. The check for misplaced parts refuses a signal exactly when it's sound and has a part that's off its copper. So it accepts a part on a dead end.
+- **Matching.** A sound signal passes exactly when it's within its group's tolerance of the latest arrival at each of its receivers. The latest is taken among the group's sound signals that have a receiver with exactly that name. So two signals that pass are never further apart than the tolerance at a receiver that both have.
+- **Order and direction.** Reordering or reversing a signal's segments, or reordering its parts, gives the same routes and sections, or the same fault at the same place. If both versions of the board get a report, it's the same report and exit code, provided that the old checker gives both the same answer.
+- **The exit code.** After a report, it's 0 if every group is matched, and 1 if one isn't. The old checker's answer never changes a verdict.
 - **Advice for one receiver.** Given how early a signal is and a layer's delay, the advised range has exactly the lengths, in whole micrometers, that bring it into tolerance without making it later than the latest. When there are none, the report says "just under", and that's only tested.
-- **Advice by section.** Given a signal's sections and how early it is at each receiver, all the advised lengths together make it nowhere later than the latest. It's then within tolerance just where it isn't called still early. Each length delays at least one receiver that was early. Finding the sections is only tested, and so is that none that needs a length is skipped.
+- **Advice by section.** Given a signal's sections and how early it is at each receiver, adding all the advised lengths never makes it later than the latest. It's then within tolerance at every receiver but those listed as "would still be" early, and those really are. Each length delays at least one receiver that was early. Finding the sections is only tested, and so is that each one gets all the length that it should.
 
 ## What's checked on every run
 - A library's search finds the path, and the program checks that it is one, or panics. The proofs about routes rest on that check. That the search always succeeds is only tested.
@@ -140,9 +140,9 @@ Copper means one signal's center lines, at any angle and with exact crossings, a
 
 ## What's only tested
 - Reading the two files, including which receivers are refused, a part's name, layer and limits, and that the reader checks where each signal's parts are. So is that the reader and the Python checker ignore order and direction, and that the Python checker ignores parts. Generated boards are shuffled and run through the whole command, with the real Python.
-- The report's words, rounding, path lengths and pass lists, and that the advice is worked out from the right lead and layer. The whole report is compared with a plain model on generated boards.
+- The report's words, rounding, path lengths and pass lists, and that the advice is worked out from the right "early ps", tolerance and layer. The whole report is compared with a plain model on generated boards.
 - The sections, their layers and their order. A model checks them on generated drawings at any angle. Another checks the table and the advice on generated lines that visit several chips, and that advice is then added to the copper and checked again.
-- The place that's given for a fault. Two separate models check it, and the routes too, on thousands of generated drawings. One walks a grid at multiples of 45°, and the other takes any angle, out to the largest coordinates. A nick that's cut anywhere in a generated route has to be reported at the nick.
+- The place that's given for a fault. Two separate models check it, and the routes too, on thousands of generated drawings. One walks a grid at multiples of 45°, and the other takes any angle, out to the largest coordinates. A nick that's cut partway along a generated route's trace or via has to be reported at the nick. That test cuts none right at a junction, and such a break can be reported far away (see REVIEWS.md).
 - The Python checker's totals and verdicts, and exit codes 2 and 3.
 
 A board of 2,000 signals and 250,000 segments takes a second or two. The time for one signal can grow with the square of its segments. A meander of 30,000 takes up to two seconds, and 30,000 that all fan out from one point take over twenty. A signal's time and memory also grow with its receivers times its segments. Two such meanders take under two seconds with 200 receivers each, but about ten seconds and 2.7 GB with 2,000. Time also grows with a signal's parts times its segments, and 20,000 parts on one such meander take about two seconds.
