@@ -41,3 +41,42 @@ One figure is loose, and no real board could meet it. NOTES.md says that a route
 - About 75 odd numbers, names and files, including repeated keys, nulls, a byte-order mark, UTF-16, and a file that's cut short or doubled.
 - Pipes, links, swapped arguments, closed output, a missing `.foreign` folder, and a stray json.py or copper_check.py in the working folder.
 - Large boards: 100,000 signals in one group, 2,000 signals with 36 receivers and 36 parts each, 5,000 receivers on stubs, and 100,000 parts at one place. The slowest took 5.5 s, and none used over 730 MB.
+
+## 2027-01-09, second review, at 718d67d
+One more bug, again in where a break is reported. The bug above is still there. I saw no wrong delay, verdict, advice or exit code, and no panic. The cases use boards/delays.json, and are on top unless they say otherwise.
+
+### Bug: a trace that stops just short of a T is reported at another branch's tip
+This trunk ends 1 µm short of the bar that feeds two chips, and has a dead end:
+
+```json
+{"layer_depths_mm": {"top": 0},
+ "groups": [{"name": "g", "tolerance_mm": 0.5, "tolerance_ps": 3, "signals": [{
+   "name": "A",
+   "sender": {"layer": "top", "at": [0, 0]},
+   "receivers": [{"name": "U1", "layer": "top", "at": [60, 40]},
+                 {"name": "U2", "layer": "top", "at": [60, -40]}],
+   "traces": [{"layer": "top", "from": [0, 0], "to": [59.999, 0]},
+              {"layer": "top", "from": [60, -40], "to": [60, 40]},
+              {"layer": "top", "from": [35, 0], "to": [35, 10]}]}]}]}
+```
+
+- **Right answer:** `stops at (59.999, 0) on top`, which is what it prints without the dead end. That's the only break, and with it closed the group is matched. NOTES.md warns of a dead end's tip only "if a long piece is missing".
+- **What it did:** `A is broken: the copper from its sender stops at (35, 10) on top`, which is sound copper 27 mm from the break. BROKEN and exit code 1 are right.
+
+It names (35, 10) too if a third receiver is there, if the bar is drawn as two halves, or if the trunk is whole, the bar and both chips are on bottom, and the via is forgotten.
+
+This needs a test of its own. In the first review's cases, the sender's copper has no tip at the break. Here it has one, and it's passed over, so a fix for those may leave this. It too follows NOTES.md's rule about the nearest tip.
+
+### For the owner to decide
+These look deliberate, or are gaps that README.md names, but could hurt.
+
+1. **Loose copper is often named by its far end.** Take a route from (0, 0) to (60, 0), and a dead end (50, 0.001), (50, 5), (2, 5) that just misses it. The report says `the copper at (2, 5) on top isn't joined to its route`. That's true, but 48 mm from the break. The mirror image is reported at the break.
+2. **A misplaced receiver is reported as a break at another one.** On a whole trace from (0, 0) to U2 at (90, 0), put U1 at (10, 0.001), or at (10, 0) on bottom. Both print `stops at (90, 0) on top`, and nothing points to U1. So does U1 at (10, 3.333333) on a trace to U2 at (90, 30), where it names (90, 30), though no y with six places is nearer the trace. A part that's off the copper is named.
+3. **A part where a branch starts also delays the chips that aren't on that branch.** Take a trace from (0, 0) to U2 at (30, 0), and a branch from (10, 0) to U1 at (10, 5). A 9 ps resistor for U1 at (10, 0) makes U2 186.000 ps. At (10, 0.001), U2 is 177.000 ps. NOTES.md says so, but the report doesn't show which parts it counted, so a designer who meant the second can't see the slip.
+
+### What I tried
+- The places of faults, which the first review's model left out, on 30,000 generated trees with three layers, up to three receivers and one edit each. All 5,652 loops were named at a place on the loop, and all 2,957 nicks partway along a route's trace at the nick. But the place was away from the break for 863 of 5,925 nicks at the end of a route's trace, 2,453 of 4,104 missing vias, and 5,127 of 9,796 pieces of loose copper. So a forgotten via shows these two bugs often.
+- Following the advice, on 9,000 generated signals with branches, vias, parts and tolerances from 0 to 40 ps. I drew all 11,180 lengths as meanders and ran the board again. The latest arrival never moved, every "would still be" was exact, and no more length was asked for.
+- 2,354 one-value changes to the two files, at every field: wrong shapes, escaped and repeated keys, half a surrogate pair, and numbers of 5,000 digits. Each got a report or a plain refusal, and the Python checker never failed on a file that the reader took.
+- Running it by a link, from PATH, from a moved folder, from one with spaces in its name, with an empty or misleading Python environment, with closed streams, on one core, and 60 at once.
+- Other large shapes: a 457 MB file of 1.2 million segments, 50,000 groups, 200 layers, 100,000 vias, a spiral of 100,000 segments, 300,000 copies of one trace, and a broken line with 60,000 dead ends. The slowest took 8 s, and none used over 2.4 GB.
