@@ -77,10 +77,12 @@ test "a mistake in a file exits with 2, and prints no report" with scenarios {
 
 const receiver_cases = embed "../test/receivers/"
 const part_cases = embed "../test/parts/"
+const name_cases = embed "../test/names/"
 
 fn case_file(name: Str) -> Text {
   (_, bytes) = receiver_cases.first_where(file => file.0 == name)
     else part_cases.first_where(file => file.0 == name)
+    else name_cases.first_where(file => file.0 == name)
     else panic("there's no such file")
   bytes.utf8_lossy()
 }
@@ -124,6 +126,16 @@ test "a part in a gap leaves the gap to be reported" with scenarios {
 test "a part that's off the copper or has another's name exits with 2" with scenarios {
   expect check_case("off_copper") == refusal("board: signal DQ1: part R7 isn't on its copper")
   expect check_case("same_name") == refusal("board: signal DQ1: two parts are named R8")
+}
+
+test "a space after a receiver's name exits with 2, and doesn't split the comparison"
+    with scenarios {
+  expect check_case("stray_space")
+    == refusal(`board: signal A0: the receiver name "U1 " begins or ends with a space`)
+}
+
+test "a name may have spaces inside it" with scenarios {
+  expect check_case("inner_spaces") == CommandResult { stdout: case_file("inner_spaces.out") }
 }
 
 test "a missing file or argument exits with 2" with scenarios {
