@@ -4,9 +4,15 @@ import json { Json }
 import ./geometry { Depth, Millimeters, Point, Segment }
 import ./route { trace_routes }
 
-pub type Name = Text
+// A name as a file gives it.
+pub type GivenName = Text
   where not it.is_blank() and not it.chars.any(c => c.is_unsafe_to_print()),
     "can't be blank or have control characters"
+
+// The report wouldn't show a space at either end, so two names could look like one.
+pub type Name = GivenName where not has_stray_space(it)
+
+fn has_stray_space(name: Str) -> Bool { name.starts_with(" ") or name.ends_with(" ") }
 
 pub type Picoseconds = Decimal(3)
 pub type GivenDelay = Picoseconds where 0 <= it <= 1_000_000
@@ -66,14 +72,14 @@ BoardFile is Json
 
 // Only the older checker uses tolerance_mm.
 data GroupEntry {
-  name: Name,
+  name: GivenName,
   tolerance_mm: Distance,
   tolerance_ps: GivenDelay,
   signals: List<SignalEntry>,
 }
 
 data SignalEntry {
-  name: Name,
+  name: GivenName,
   sender: PadEntry,
   receiver: PadEntry?,
   receivers: List<ReceiverEntry>?,
@@ -84,11 +90,11 @@ data SignalEntry {
 
 SignalEntry is Json { null_is_none = false }
 
-data PadEntry { layer: Name, at: [Offset; 2] }
-data ReceiverEntry { name: Name, layer: Name, at: [Offset; 2] }
-data TraceEntry { layer: Name, from: [Offset; 2], to: [Offset; 2] }
-data ViaEntry { at: [Offset; 2], from: Name, to: Name }
-data PartEntry { name: Name, layer: Name, at: [Offset; 2], ps: GivenDelay }
+data PadEntry { layer: GivenName, at: [Offset; 2] }
+data ReceiverEntry { name: GivenName, layer: GivenName, at: [Offset; 2] }
+data TraceEntry { layer: GivenName, from: [Offset; 2], to: [Offset; 2] }
+data ViaEntry { at: [Offset; 2], from: GivenName, to: GivenName }
+data PartEntry { name: GivenName, layer: GivenName, at: [Offset; 2], ps: GivenDelay }
 
 pub fn Board.read(source: [u8]) -> Board {
   file = json.decode_strict<BoardFile>(source) catch e { fail Invalid { message: "{e}" } }
@@ -115,7 +121,7 @@ pub fn name_at(layers: [Layer], depth: Depth) -> Str {
 fn read_layers(depths: Map<Text, Distance>) -> List<Layer> {
   var layers = List<Layer>()
   for key, distance in depths {
-    name = Name.of(key)
+    name = GivenName.of(key)
       else fail Invalid { message: "a layer's name is blank or has control characters" }
     if layers.first_where(layer => layer.depth == distance.units) is some(other) {
       fail Invalid { message: "layers {other.name} and {name} have the same depth" }
@@ -127,7 +133,7 @@ fn read_layers(depths: Map<Text, Distance>) -> List<Layer> {
   layers
 }
 
-fn refuse_repeats(kind: Str, names: [Name]) {
+fn refuse_repeats(kind: Str, names: [GivenName]) {
   var seen = Set<Text>()
   for name in names {
     if seen.has(name) { fail Invalid { message: "two {kind} are named {name}" } }

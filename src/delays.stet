@@ -1,7 +1,7 @@
 // The user's delays for each layer and each passage between layers, and the time that a route
 // takes.
 import json { Json }
-import ./board { GivenDelay, Invalid, Layer, Name, depth_of, name_at }
+import ./board { GivenDelay, GivenName, Invalid, Layer, depth_of, name_at }
 import ./geometry { Depth, Point, Segment }
 import ./route { Route }
 
@@ -24,7 +24,7 @@ pub type Delays {
 data DelaysFile { layers_ps_per_mm: Map<Text, Rate>, passages: List<PassageEntry> = [] }
 DelaysFile is Json
 
-data PassageEntry { between: [Name; 2], ps: GivenDelay }
+data PassageEntry { between: [GivenName; 2], ps: GivenDelay }
 
 // The file may also name layers that this board doesn't have, so that boards can share it.
 pub fn Delays.read(source: [u8], layers: [Layer]) -> Delays {
