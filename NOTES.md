@@ -35,6 +35,7 @@
 - A board with no groups is refused, as are an empty group, an unknown field, a repeated group or signal name, and two layers at one depth. So a signal is in just one group. A group of one signal is matched if its connection is sound.
 - A signal is refused if it gives both `receiver` and `receivers`, neither, an empty list, or two receivers with one name or place. A group is refused if it mixes the two forms, or if it has several signals and only one of them has some receiver's name.
 - Signals are compared at each receiver name, among the sound ones that have it. A signal passes only if it passes at all its receivers.
+- A space at either end of a layer's name is refused in the delays too, even if the board has no such layer. A board's name that's nothing but spaces is refused as blank. Other kinds of space, such as a no-break space, may be at either end.
 - The delays may name layers that the board doesn't have. A layer's delay is above 0 and at most 1,000 ps/mm, a passage, part or tolerance is from 0 to 1,000,000 ps, and a route of over 9 ms, with its parts, is refused.
 - Each straight stretch is measured to the nanometer, rounded down, and delays are compared with no more rounding. A turn that falls between nanometers has its coordinates rounded down first. "early ps" is rounded up when it's printed, and the other columns to the nearest, with a half going up. "path mm" includes the height traveled in vias.
 - With `receiver`, a length is advised for each layer that the route visits, and any one of them will do. If the tolerance is so fine that no whole number of micrometers fits, the advice reads "1.667 mm (just under)": the length needed is between 1.666 and 1.667 mm, and is neither.

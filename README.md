@@ -106,6 +106,8 @@ A board gives each layer's depth, and groups of signals. Lengths are in millimet
 }
 ```
 
+The name of a layer, group, signal, receiver or part may have spaces inside it, but is refused if it begins or ends with one. Names that differ in any other way, such as `u1` and `U1`, are different.
+
 Traces are straight, at any angle. A signal's copper joins wherever center lines touch or cross on one layer, and a via joins every layer that it spans.
 
 The delays are in picoseconds, with up to 3 decimal places. Each of the board's layers needs one, and so does each pair of layers that a route passes between.
@@ -139,7 +141,7 @@ Copper means one signal's center lines, at any angle and with exact crossings, a
 - The Python checker answered for the board's signals. It runs in a sandbox.
 
 ## What's only tested
-- Reading the two files, including which receivers are refused, a part's name, layer and limits, and that the reader checks where each signal's parts are. So is that the reader and the Python checker ignore order and direction, and that the Python checker ignores parts. Generated boards are shuffled and run through the whole command, with the real Python.
+- Reading the two files, including which names and receivers are refused, a part's name, layer and limits, and that the reader checks where each signal's parts are. So is that the reader and the Python checker ignore order and direction, and that the Python checker ignores parts. Generated boards are shuffled and run through the whole command, with the real Python.
 - The report's words, rounding, path lengths and pass lists, and that the advice is worked out from the right "early ps", tolerance and layer. The whole report is compared with a plain model on generated boards.
 - The sections, their layers and their order. A model checks them on generated drawings at any angle. Another checks the table and the advice on generated lines that visit several chips, and that advice is then added to the copper and checked again.
 - The place that's given for a fault. Two separate models check it, and the routes too, on thousands of generated drawings. One walks a grid at multiples of 45°, and the other takes any angle, out to the largest coordinates. A nick that's cut partway along a generated route's trace or via has to be reported at the nick. That test cuts none right at a junction, and such a break can be reported far away (see REVIEWS.md).

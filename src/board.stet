@@ -123,6 +123,7 @@ fn read_layers(depths: Map<Text, Distance>) -> List<Layer> {
   for key, distance in depths {
     name = GivenName.of(key)
       else fail Invalid { message: "a layer's name is blank or has control characters" }
+    refuse_stray_space("layer", name)
     if layers.first_where(layer => layer.depth == distance.units) is some(other) {
       fail Invalid { message: "layers {other.name} and {name} have the same depth" }
     }
@@ -131,6 +132,14 @@ fn read_layers(depths: Map<Text, Distance>) -> List<Layer> {
   }
 
   layers
+}
+
+pub fn refuse_stray_space(kind: Str, name: Str) {
+  claim fails == has_stray_space(name)
+
+  if has_stray_space(name) {
+    fail Invalid { message: "the {kind} name \"{name}\" begins or ends with a space" }
+  }
 }
 
 fn refuse_repeats(kind: Str, names: [GivenName]) {
@@ -142,6 +151,7 @@ fn refuse_repeats(kind: Str, names: [GivenName]) {
 }
 
 fn read_group(entry: GroupEntry, layers: [Layer]) -> Group {
+  refuse_stray_space("group", entry.name)
   if entry.signals.is_empty() {
     fail Invalid { message: "group {entry.name} has no signals" }
   }
@@ -177,6 +187,7 @@ fn refuse_unshared_receivers(signals: [Signal]) {
 }
 
 fn read_signal(entry: SignalEntry, layers: [Layer]) -> Signal {
+  refuse_stray_space("signal", entry.name)
   sender = point_on(layers, entry.sender.layer, entry.sender.at)
   receivers = read_receivers(entry, layers)
   refuse_shared_places(sender, receivers)
@@ -205,6 +216,7 @@ fn read_signal(entry: SignalEntry, layers: [Layer]) -> Signal {
 fn read_parts(entries: [PartEntry], layers: [Layer]) -> List<Part> {
   refuse_repeats("parts", entries.map(entry => entry.name))
   entries.map(entry => {
+    refuse_stray_space("part", entry.name)
     at = point_on(layers, entry.layer, entry.at) catch e {
       fail Invalid { message: "part {entry.name}: {e.message}" }
     }
@@ -225,7 +237,10 @@ fn read_receivers(entry: SignalEntry, layers: [Layer]) -> List<Receiver> {
   pads = entry.receivers else fail Invalid { message: "it has neither receiver nor receivers" }
   if pads.is_empty() { fail Invalid { message: "its list of receivers is empty" } }
   refuse_repeats("receivers", pads.map(pad => pad.name))
-  pads.map(pad => Receiver { name: pad.name, at: point_on(layers, pad.layer, pad.at) })
+  pads.map(pad => {
+    refuse_stray_space("receiver", pad.name)
+    Receiver { name: pad.name, at: point_on(layers, pad.layer, pad.at) }
+  })
 }
 
 fn refuse_shared_places(sender: Point, receivers: [Receiver]) {
@@ -264,6 +279,7 @@ fn refuse_stray_parts(signal: Signal) {
 }
 
 fn point_on(layers: [Layer], layer: Str, at: [Offset; 2]) -> Point {
+  refuse_stray_space("layer", layer)
   depth = depth_of(layers, layer) else fail Invalid { message: "there's no layer named {layer}" }
   Point { x: at[0].units, y: at[1].units, depth }
 }
