@@ -78,11 +78,13 @@ test "a mistake in a file exits with 2, and prints no report" with scenarios {
 const receiver_cases = embed "../test/receivers/"
 const part_cases = embed "../test/parts/"
 const name_cases = embed "../test/names/"
+const break_cases = embed "../test/breaks/"
 
 fn case_file(name: Str) -> Text {
   (_, bytes) = receiver_cases.first_where(file => file.0 == name)
     else part_cases.first_where(file => file.0 == name)
     else name_cases.first_where(file => file.0 == name)
+    else break_cases.first_where(file => file.0 == name)
     else panic("there's no such file")
   bytes.utf8_lossy()
 }
@@ -187,6 +189,11 @@ test "names that differ in any other way are different" with scenarios {
 
 test "a name may have spaces inside it" with scenarios {
   expect check_case("inner_spaces") == CommandResult { stdout: case_file("inner_spaces.out") }
+}
+
+test "a break is reported with its place, and the receivers that it cuts off" with scenarios {
+  name = "tie_and_bare_sender"
+  expect check_case(name) == CommandResult { exit_code: 1, stdout: case_file("{name}.out") }
 }
 
 test "a missing file or argument exits with 2" with scenarios {
