@@ -196,6 +196,35 @@ test "a break is reported with its place, and the receivers that it cuts off" wi
   expect check_case(name) == CommandResult { exit_code: 1, stdout: case_file("{name}.out") }
 }
 
+// Each receiver has its own branch off one trunk. They're listed in any order, and any of them may
+// be on the wrong layer, or have a branch that's short at either end.
+test "a gap's line ends with just the receivers that are cut off, as they're listed" (seed: u64)
+    with scenarios {
+  var rng = random.new(seed), drawing = Drawing { ..straight(10), receivers: [] }
+  var chips = List.filled_by(1 + rng.below(6), i => i), cut_off = List<Text>()
+  rng.shuffle(edit chips)
+  for chip in chips {
+    var root = Point { x: (chip + 1) * 1_000_000, y: 0, depth: 0 }
+    var tip = Point { ..root, y: 5_000_000 }, pad = tip
+    slip = rng.below(6)
+    match slip {
+      0 => root.y += 1
+      1 => tip.y -= 1
+      2 => pad.depth = Plane.bottom.depth
+      else => {}
+    }
+
+    if slip < 3 { cut_off.push("U{chip}") }
+    drawing.names.push("U{chip}")
+    drawing.receivers.push(pad)
+    drawing.segments.push(Segment { from: root, to: tip })
+  }
+
+  report = check(board_file([SampleGroup { tolerance_ps: 1, signals: [drawing] }])).stdout
+  endings = report.lines().filter_map(line => line.cut_text(" on top, short of ").1)
+  expect endings == if cut_off.is_empty() { [] } else { [cut_off.join(", ")] }
+}
+
 test "a missing file or argument exits with 2" with scenarios {
   scenarios.run(main, autostart: false, () => {
     expect run_command("x y") == refusal("x: no such file or folder")
