@@ -14,6 +14,7 @@
 8. The older checker's answer is only shown. It never decides what passes.
 9. A part never changes "path mm", the sections, the old checker's answer, or whether a connection is broken or looped.
 10. The order that parts are listed in never changes a report.
+11. "short of" names exactly the receivers that aren't joined to the sender.
 
 ## Other rules that a user would notice
 - Copper that's listed twice isn't a loop. Traces or vias that overlap along one line are the same copper, and count once.

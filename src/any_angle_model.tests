@@ -5,7 +5,7 @@ import random { Rng }
 import ./board { Part }
 import ./geometry { Point, Segment }
 import ./route { Route, trace_routes }
-import ./route_model { flood, places_it_stops, touches, without_dead_ends }
+import ./route_model { cut_off_among, flood, places_it_stops, touches, without_dead_ends }
 import ./sample_boards { Drawing, parts_at }
 import ./sections { Section }
 
@@ -184,11 +184,12 @@ fn compare(drawing: Drawing, zoom: Zoom) -> Text {
     far_tips = cut_off.filter(end => missed.has(end) or ends.count(other => other == end) == 1)
 
     // No other tip is nearer to a receiver that's missed, or to a tip of the copper that's cut off.
-    expect connection is :faulty(:gap(place)) and tips.has(place) and cut_off.any(end => {
+    expect connection is :faulty(:gap(place, _)) and tips.has(place) and cut_off.any(end => {
       width = place.distance_to(zoom.point(end))
       tips.all(tip => far_tips.all(far => width <= tip.distance_to(zoom.point(far))))
     })
 
+    expect connection is :faulty(:gap(_, indexes)) and indexes == cut_off_among(receivers, reached)
     "gap"
   } else if ends.any(end => not reached.has(end)) {
     expect connection is :faulty(:loose(place))

@@ -8,7 +8,7 @@ fn reaching(timings: List<Timing>) -> Arrival { :timed(timings, []) }
 
 fn after(delay: Delay) -> Arrival { reaching([at(none, delay)]) }
 
-const broken: Arrival = :faulty(:gap(Point { x: 0, y: 0, depth: 0 }))
+const broken: Arrival = :faulty(:gap(Point { x: 0, y: 0, depth: 0 }, [0]))
 
 fn passing(arrivals: [Arrival], tolerance: Delay) -> List<Bool> {
   judge(arrivals, tolerance).map(verdict => verdict.passes())

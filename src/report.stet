@@ -36,7 +36,7 @@ fn remedies(row: Row, tolerance: Delay, layers: [Layer], delays: Delays) -> List
   if row.verdict.passes() { return [] }
 
   match row.verdict {
-    :faulty(fault) => ["is {describe_fault(fault, layers)}"]
+    :faulty(fault) => ["is {describe_fault(fault, row.receivers, layers)}"]
     :timed(standings, sections) if row.names_its_receivers() => {
       plan = plan_for(standings.map(standing => standing.lead), sections, tolerance, delays)
       describe_plan(plan, row.receivers.filter_map(name => name), layers)
@@ -125,14 +125,18 @@ fn timing_cells(standing: Standing) -> List<Text> {
 }
 
 table fault_word(fault: Fault) -> Text {
-  :gap(_)    => "BROKEN"
+  :gap(_, _) => "BROKEN"
   :loose(_)  => "BROKEN"
   :looped(_) => "LOOPED"
 }
 
-fn describe_fault(fault: Fault, layers: [Layer]) -> Text {
+fn describe_fault(fault: Fault, receivers: [Name?], layers: [Layer]) -> Text {
   match fault {
-    :gap(end) => "broken: the copper from its sender stops at {place(end, layers)}"
+    :gap(end, missed) => {
+      stop = "broken: the copper from its sender stops at {place(end, layers)}"
+      names = missed.filter_map(index => receivers[index])
+      if names.is_empty() { stop } else { "{stop}, short of {names.join(", ")}" }
+    }
     :loose(start) => "broken: the copper at {place(start, layers)} isn't joined to its route"
     :looped(point) => "looped: there's a loop through {place(point, layers)}"
   }

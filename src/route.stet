@@ -9,9 +9,9 @@ import ./ways { Stop, Way, are_joined, has_loop, is_all_joined, pad }
 
 // Each fault has a place for the designer to look.
 pub type Fault =
-  | gap(Point)     // A receiver isn't reached. The sender's copper stops here.
-  | loose(Point)   // The receivers are reached, but the copper that starts here isn't.
-  | looped(Point)  // This is on a loop.
+  | gap(Point, List<Size>)  // The sender's copper stops here, short of these receivers, by index.
+  | loose(Point)            // The receivers are reached, but the copper that starts here isn't.
+  | looped(Point)           // This is on a loop.
 
 // The sender, each place where the signal turns or changes layer, and the receiver. A branch that
 // the signal only passes adds no corner, so it can't even change how a length is rounded. Nor
@@ -39,7 +39,8 @@ pub spec fn Connection.is_true_of(
   is_through = every receiver in receivers { are_joined(runs, pad(sender), pad(receiver)) }
   match self {
     :faulty(:looped(_)) => has_loop(runs)
-    :faulty(:gap(_)) => not has_loop(runs) and not is_through
+    :faulty(:gap(_, missed)) =>
+      not has_loop(runs) and not is_through and are_the_cut_off(missed, runs, sender, receivers)
     :faulty(:loose(_)) => not has_loop(runs) and is_through and not is_all_joined(runs, pad(sender))
     :routed(routes, _) => not has_loop(runs)
       and is_through
@@ -47,6 +48,20 @@ pub spec fn Connection.is_true_of(
       and routes.size == receivers.size
       and every i, route in routes { route.is_only_way(runs, sender, receivers[i], parts) }
   }
+}
+
+// `missed` has each receiver that isn't joined to the sender, in their order, and no other.
+pub spec fn are_the_cut_off(
+  missed: [Size],
+  runs: [Run],
+  sender: Point,
+  receivers: [Point],
+) -> Bool {
+  (every i in 1..missed.size { missed[i - 1] < missed[i] })
+    and (every index in missed { index < receivers.size })
+    and every index, receiver in receivers {
+      missed.has(index) == not are_joined(runs, pad(sender), pad(receiver))
+    }
 }
 
 pub spec fn Route.is_only_way(
@@ -206,15 +221,13 @@ fn trails_along(runs: [Run], sender: Point, receivers: [Point]) -> Tracing {
   }
 
   is_reached = wiring.forest.joined_to(start, wiring.node_count())
-  var missed = List<Point>()
-  for index, goal in goals {
-    invariant missed.is_empty() == every i in 0..index { is_reached[goals[i]] }
-
-    if not is_reached[goal] { missed.push(receivers[index]) }
-  }
-
+  missed = unreached(goals, is_reached)
   if not missed.is_empty() {
-    fail Fault.gap(wiring.tip_at_gap(runs, is_reached, missed, first_receiver_node) else sender)
+    pads = missed.map(index => receivers[index])
+    fail Fault.gap(
+      wiring.tip_at_gap(runs, is_reached, pads, first_receiver_node) else sender,
+      missed,
+    )
   }
 
   for index, run in runs {
@@ -231,6 +244,22 @@ fn trails_along(runs: [Run], sender: Point, receivers: [Point]) -> Tracing {
 
   sections = sections_of(trails, node => wiring.spot_at(node))
   Tracing { wiring, trails, sections }
+}
+
+// The index of each of these nodes that isn't reached.
+fn unreached(nodes: [Size], is_reached: [Bool]) -> List<Size> {
+  require every node in nodes { node < is_reached.size }
+
+  claim every i in 1..result.size { result[i - 1] < result[i] }
+  claim every index in result { index < nodes.size }
+  claim every index, node in nodes { result.has(index) == not is_reached[node] }
+
+  var found = List<Size>()
+  for index, node in nodes {
+    if not is_reached[node] { found.push(index) }
+  }
+
+  found
 }
 
 // A graph with no cycles, which links each run to the spots where it meets a pad or another run.

@@ -58,24 +58,25 @@ test "copper that's listed twice isn't a loop" {
 }
 
 test "a gap is reported where the sender's copper stops" {
-  expect across([]) == :faulty(:gap(at(0, 0)))
-  expect across(path([at(1, 0), at(10, 0)])) == :faulty(:gap(at(0, 0)))
-  expect across(path([at(0, 0), at(4, 0)]) + path([at(5, 0), at(10, 0)])) == :faulty(:gap(at(4, 0)))
+  expect across([]) == :faulty(:gap(at(0, 0), [0]))
+  expect across(path([at(1, 0), at(10, 0)])) == :faulty(:gap(at(0, 0), [0]))
+  expect across(path([at(0, 0), at(4, 0)]) + path([at(5, 0), at(10, 0)]))
+    == :faulty(:gap(at(4, 0), [0]))
   expect across(path([at(0, 0), at(4, 0)]) + path([at(4, 0, 1), at(10, 0, 1), at(10, 0)]))
-    == :faulty(:gap(at(4, 0)))
+    == :faulty(:gap(at(4, 0), [0]))
 }
 
 test "a gap isn't reported at the sender or a corner, where the copper carries on" {
   detour = path([at(0, 0), at(0, 10), at(5, 10)]) + path([at(6, 10), at(10, 10), at(10, 0)])
-  expect across(detour) == :faulty(:gap(at(5, 10)))
+  expect across(detour) == :faulty(:gap(at(5, 10), [0]))
 
   meander = path([at(0, 0), at(5, 0), at(5, 4)]) + path([at(5, 5), at(7, 5), at(7, 0), at(10, 0)])
-  expect across(meander) == :faulty(:gap(at(5, 4)))
+  expect across(meander) == :faulty(:gap(at(5, 4), [0]))
 }
 
 test "a gap isn't reported at a dead end that happens to be nearer the receiver" {
   broken = path([at(0, 0), at(0, 10), at(5, 10)]) + path([at(6, 10), at(10, 10), at(10, 0)])
-  expect across(broken + path([at(0, 3), at(6, 3)])) == :faulty(:gap(at(5, 10)))
+  expect across(broken + path([at(0, 3), at(6, 3)])) == :faulty(:gap(at(5, 10), [0]))
 }
 
 test "a route has no corner at a receiver that it only passes" {
@@ -91,14 +92,14 @@ test "a route has no corner at a receiver that it only passes" {
 test "the copper may stop at a receiver that it reaches, but not at one where it carries on" {
   broken = path([at(0, 0), at(4, 0), at(4, 3)]) + path([at(4, 4), at(4, 9)])
   reached = each(at(2, 0), at(4, 0), at(4, 3))
-  expect trace_routes(at(0, 0), [reached, at(4, 9)], broken) == :faulty(:gap(at(4, 3)))
-  expect trace_routes(at(0, 0), [at(4, 9), reached], broken) == :faulty(:gap(at(4, 3)))
+  expect trace_routes(at(0, 0), [reached, at(4, 9)], broken) == :faulty(:gap(at(4, 3), [1]))
+  expect trace_routes(at(0, 0), [at(4, 9), reached], broken) == :faulty(:gap(at(4, 3), [0]))
 }
 
 test "a gap isn't reported at a receiver that's far from the break" {
   fork = straight + path([at(2, 0), at(2, 5)])
-  expect trace_routes(at(0, 0), [at(2, 5), at(11, 0)], fork) == :faulty(:gap(at(10, 0)))
-  expect trace_routes(at(0, 0), [at(10, 0), at(2, 7)], fork) == :faulty(:gap(at(2, 5)))
+  expect trace_routes(at(0, 0), [at(2, 5), at(11, 0)], fork) == :faulty(:gap(at(10, 0), [1]))
+  expect trace_routes(at(0, 0), [at(10, 0), at(2, 7)], fork) == :faulty(:gap(at(2, 5), [1]))
 }
 
 test "loose copper is reported" {

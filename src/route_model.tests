@@ -47,6 +47,15 @@ pub fn flood<P: Plain + Key>(steps: [(P, P)], start: P) -> Set<P> {
   reached
 }
 
+pub fn cut_off_among<P: Plain + Key>(receivers: [P], reached: Set<P>) -> List<Size> {
+  var indexes = List<Size>()
+  for i, receiver in receivers {
+    if not reached.has(receiver) { indexes.push(i) }
+  }
+
+  indexes
+}
+
 // The tips of the sender's copper. It only stops at the sender if there's none.
 pub fn places_it_stops<P: Plain + Key>(steps: [(P, P)], sender: P) -> List<P> {
   tips = flood(steps, sender).keys().filter(end => {
@@ -81,7 +90,9 @@ fn compare(drawing: Drawing) -> Text {
     expect connection is :faulty(:looped(place)) and loops.any(step => touches(step, place))
     "looped"
   } else if not receivers.all(receiver => reached.has(receiver)) {
-    expect connection is :faulty(:gap(place)) and places_it_stops(steps, sender).has(place)
+    expect connection is :faulty(:gap(place, missed))
+      and places_it_stops(steps, sender).has(place)
+      and missed == cut_off_among(receivers, reached)
     "gap"
   } else if steps.any(step => not reached.has(step.0)) {
     expect connection is :faulty(:loose(place)) and not reached.has(place)
@@ -167,12 +178,14 @@ test "a nick anywhere in a sound route is reported at the nick" (seed: u64) {
   steps = steps_of(segments)
   for nicked in without_dead_ends(steps, [sender] + receivers) {
     others = steps.filter(step => step != nicked)
-    (near, far) = if flood(others, sender).has(nicked.0) { nicked } else { (nicked.1, nicked.0) }
+    reached = flood(others, sender)
+    (near, far) = if reached.has(nicked.0) { nicked } else { (nicked.1, nicked.0) }
     nick = partway(near, far, 50)
 
     var copper = others.map(step => Segment { from: enlarged(step.0), to: enlarged(step.1) })
     copper.push(Segment { from: enlarged(near), to: nick })
     copper.push(Segment { from: partway(near, far, 51), to: enlarged(far) })
-    expect trace_routes(enlarged(sender), receivers.map(enlarged), copper) == :faulty(:gap(nick))
+    expect trace_routes(enlarged(sender), receivers.map(enlarged), copper)
+      == :faulty(:gap(nick, cut_off_among(receivers, reached)))
   }
 }
