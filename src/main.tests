@@ -192,7 +192,15 @@ test "a name may have spaces inside it" with scenarios {
 }
 
 test "a break is reported with its place, and the receivers that it cuts off" with scenarios {
-  name = "tie_and_bare_sender"
+  name = each(
+    "at_a_dead_end",
+    "short_branch",
+    "short_of_a_tee",
+    "misplaced_receiver",
+    "loose_dead_end",
+    "tie_and_bare_sender",
+  )
+
   expect check_case(name) == CommandResult { exit_code: 1, stdout: case_file("{name}.out") }
 }
 

@@ -1,0 +1,16 @@
+address: NOT MATCHED within 3.000 ps
+  signal  receiver  copper mm  old check  path mm  delay ps  early ps  timing
+  A0      U1           90.000  fail             -         -         -  BROKEN
+  A0      U2           90.000  fail             -         -         -  BROKEN
+  A1      U1           90.000  fail             -         -         -  BROKEN
+  A1      U2           90.000  fail             -         -         -  BROKEN
+  A2      U1           94.868  pass             -         -         -  BROKEN
+  A2      U2           94.868  pass             -         -         -  BROKEN
+  A0 is broken: the copper from its sender stops at (10, 0) on top, short of U1
+  A1 is broken: the copper from its sender stops at (10, 0) on top, short of U1
+  A2 is broken: the copper from its sender stops at (9.999999, 3.333333) on top, short of U1
+
+pass both checks (0)
+pass only the old check (1): A2
+pass only the timing check (0)
+fail both checks (2): A0, A1
