@@ -3,9 +3,10 @@
 // pieces are then treated as route_model treats its steps.
 import random { Rng }
 import ./board { Part }
+import ./break_model { Side, place_of_break }
 import ./geometry { Point, Segment }
 import ./route { Route, trace_routes }
-import ./route_model { cut_off_among, flood, places_it_stops, touches, without_dead_ends }
+import ./route_model { cut_off_among, flood, touches, without_dead_ends }
 import ./sample_boards { Drawing, parts_at }
 import ./sections { Section }
 
@@ -157,6 +158,27 @@ fn delay_of_parts(drawing: Drawing, receiver: Mark) -> route.PartsDelay {
   board.Picoseconds.units(passed.sum(part => part.delay.units))
 }
 
+// Finds the two sides and their tips in the small drawing, and measures them once it's enlarged.
+fn break_in(drawing: Drawing, pieces: [Piece], zoom: Zoom) -> Point {
+  sender = mark_at(drawing.sender)
+  reached = flood(pieces, sender)
+  ends = pieces.flat_map(piece => [piece.0, piece.1])
+  tips = ends.filter(end => end != sender and ends.count(other => other == end) == 1)
+  copper = drawing.segments.filter(one => one.from != one.to)
+  missed = drawing.receivers.filter(pad => not reached.has(mark_at(pad)))
+
+  sides = [true, false].map(is_joined => Side {
+    tips: (tips + missed.map(mark_at))
+      .filter(tip => reached.has(tip) == is_joined)
+      .map(tip => zoom.point(tip)),
+    segments: (copper + missed.map(pad => Segment { from: pad, to: pad }))
+      .filter(one => reached.has(mark_at(one.from)) == is_joined)
+      .map(one => zoom.segment(one)),
+  })
+
+  place_of_break(zoom.point(sender), sides[0], sides[1], is_gap: not missed.is_empty())
+}
+
 // Checks one drawing, and returns what kind of connection it was.
 fn compare(drawing: Drawing, zoom: Zoom) -> Text {
   (sender, receivers) = (mark_at(drawing.sender), drawing.receivers.map(mark_at))
@@ -179,21 +201,11 @@ fn compare(drawing: Drawing, zoom: Zoom) -> Text {
       and loops.any(piece => zoom.point(piece.0) == place or zoom.point(piece.1) == place)
     "looped"
   } else if not missed.is_empty() {
-    tips = places_it_stops(pieces, sender).map(tip => zoom.point(tip))
-    cut_off = ends.filter(end => not reached.has(end)) + missed
-    far_tips = cut_off.filter(end => missed.has(end) or ends.count(other => other == end) == 1)
-
-    // No other tip is nearer to a receiver that's missed, or to a tip of the copper that's cut off.
-    expect connection is :faulty(:gap(place, _)) and tips.has(place) and cut_off.any(end => {
-      width = place.distance_to(zoom.point(end))
-      tips.all(tip => far_tips.all(far => width <= tip.distance_to(zoom.point(far))))
-    })
-
-    expect connection is :faulty(:gap(_, indexes)) and indexes == cut_off_among(receivers, reached)
+    place = break_in(drawing, pieces, zoom)
+    expect connection == :faulty(:gap(place, cut_off_among(receivers, reached)))
     "gap"
   } else if ends.any(end => not reached.has(end)) {
-    expect connection is :faulty(:loose(place))
-      and ends.any(end => not reached.has(end) and zoom.point(end) == place)
+    expect connection == :faulty(:loose(break_in(drawing, pieces, zoom)))
     "loose"
   } else {
     paths = receivers.map(receiver => without_dead_ends(pieces, [sender, receiver]))

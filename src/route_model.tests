@@ -56,15 +56,6 @@ pub fn cut_off_among<P: Plain + Key>(receivers: [P], reached: Set<P>) -> List<Si
   indexes
 }
 
-// The tips of the sender's copper. It only stops at the sender if there's none.
-pub fn places_it_stops<P: Plain + Key>(steps: [(P, P)], sender: P) -> List<P> {
-  tips = flood(steps, sender).keys().filter(end => {
-    end != sender and steps.count(step => touches(step, end)) == 1
-  })
-
-  if tips.is_empty() { [sender] } else { tips }
-}
-
 fn corners_along(take steps: List<Step>, sender: Point) -> List<Point> {
   var corners = List<Point>(), here = sender, last_heading = (0, 0, 0)
   while steps.find_where(step => touches(step, here)) is some(index) {
@@ -91,7 +82,7 @@ fn compare(drawing: Drawing) -> Text {
     "looped"
   } else if not receivers.all(receiver => reached.has(receiver)) {
     expect connection is :faulty(:gap(place, missed))
-      and places_it_stops(steps, sender).has(place)
+      and reached.has(place)
       and missed == cut_off_among(receivers, reached)
     "gap"
   } else if steps.any(step => not reached.has(step.0)) {
@@ -170,11 +161,14 @@ fn partway(from: Point, to: Point, hundredths: Int) -> Point {
 
 fn enlarged(point: Point) -> Point { partway(point, point, 0) }
 
-test "a nick anywhere in a sound route is reported at the nick" (seed: u64) {
+fn sound_drawing(seed: u64) -> Drawing {
   var rng = random.new(seed), drawing = draw(edit rng)
   while compare(drawing) != "routed" { drawing = draw(edit rng) }
+  drawing
+}
 
-  Drawing { sender, receivers, segments, .. } = drawing
+test "a nick anywhere in a sound route is reported at the nick" (seed: u64) {
+  Drawing { sender, receivers, segments, .. } = sound_drawing(seed)
   steps = steps_of(segments)
   for nicked in without_dead_ends(steps, [sender] + receivers) {
     others = steps.filter(step => step != nicked)
@@ -187,5 +181,42 @@ test "a nick anywhere in a sound route is reported at the nick" (seed: u64) {
     copper.push(Segment { from: partway(near, far, 51), to: enlarged(far) })
     expect trace_routes(enlarged(sender), receivers.map(enlarged), copper)
       == :faulty(:gap(nick, cut_off_among(receivers, reached)))
+  }
+}
+
+// These two know nothing of the rule for the place. They only know where the slip was made.
+fn is_broken_near(connection: route.Connection, slip: Point) -> Bool {
+  connection is :faulty(:gap(place, _) | :loose(place)) and place.distance_to(slip) <= 2
+}
+
+test "a nick right at a junction, a corner or a pad is reported there, on a dead end too" (
+  seed: u64,
+) {
+  Drawing { sender, receivers, segments, .. } = sound_drawing(seed)
+  steps = steps_of(segments)
+  for nicked in steps {
+    others = steps.filter(step => step != nicked)
+    for (end, start) in [nicked, (nicked.1, nicked.0)] {
+      // This would only shorten a dead end.
+      if not (end == sender or receivers.has(end) or others.any(step => touches(step, end))) {
+        continue
+      }
+
+      var copper = others.map(step => Segment { from: enlarged(step.0), to: enlarged(step.1) })
+      copper.push(Segment { from: enlarged(start), to: partway(start, end, 99) })
+      connection = trace_routes(enlarged(sender), receivers.map(enlarged), copper)
+      expect is_broken_near(connection, enlarged(end))
+    }
+  }
+}
+
+test "a receiver that's just off the copper is reported there" (seed: u64) {
+  Drawing { sender, receivers, segments, .. } = sound_drawing(seed)
+  copper = segments.map(one => Segment { from: enlarged(one.from), to: enlarged(one.to) })
+  for i, receiver in receivers {
+    var pads = receivers.map(enlarged)
+    pads[i].x += 1
+    pads[i].depth += 1
+    expect is_broken_near(trace_routes(enlarged(sender), pads, copper), enlarged(receiver))
   }
 }
