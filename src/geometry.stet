@@ -32,6 +32,8 @@ fn Vector.cross(self, other: Vector) -> [Int; 3] {
   ]
 }
 
+fn Vector.dot(self, other: Vector) -> Int { @x * other.x + @y * other.y + @depth * other.depth }
+
 spec fn squared(n: Int) -> Int { n * n }
 
 // The distance in nanometers, rounded down.
@@ -314,4 +316,33 @@ fn share(span: Span, part: Int, whole: Int) -> (Int, Fraction) {
   proof gcd_leaves_lowest_terms(left_over, whole)
   excess = Fraction { numerator: left_over / common, denominator: whole / common }
   (Int(scaled.floor_div(whole)), excess)
+}
+
+// Where a segment comes nearest to some point. `point` is that place rounded down. Before rounding,
+// the square of the distance is exactly `square + left_over / whole`.
+pub type Approach { pub readonly point: Point, square: Int, left_over: Int = 0, whole: Int = 1 }
+
+pub fn Approach.is_nearer(self, other: Approach) -> Bool {
+  (@square, i128(@left_over) * other.whole) < (other.square, i128(other.left_over) * @whole)
+}
+
+// The segment may have no length.
+pub fn Segment.approach_to(self, target: Point) -> Approach {
+  (along, away) = (@to.minus(@from), target.minus(@from))
+
+  // The segment's line passes the target `part / whole` of the way along.
+  (part, whole) = (away.dot(along), along.dot(along))
+  if not (0 < part < whole) {
+    end = if part <= 0 { @from } else { @to }
+    return Approach { point: end, square: target.minus(end).dot(target.minus(end)) }
+  }
+
+  point = Point {
+    x: @from.x + Int((i128(along.x) * part).floor_div(whole)),
+    y: @from.y + Int((i128(along.y) * part).floor_div(whole)),
+    depth: @from.depth + Int((i128(along.depth) * part).floor_div(whole)),
+  }
+
+  scaled = i128(away.dot(away)) * whole - i128(part) * part
+  Approach { point, square: Int(scaled / whole), left_over: Int(scaled % whole), whole }
 }

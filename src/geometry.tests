@@ -57,3 +57,29 @@ test "two traces meet at the same spot, whichever is asked" (ends: [(Coordinate,
   expect a.meeting(b) == b.meeting(a)
   for end in [b.from, b.to] { expect a.has(end) == (a.meeting(b) == Spot.at(end)) }
 }
+
+test "a segment comes nearest to a point at an end, or partway along a trace or via" {
+  trace = piece(at(0, 0), at(10, 0))
+  expect trace.approach_to(at(-3, 4)).point == at(0, 0)
+  expect trace.approach_to(at(13, 4)).point == at(10, 0)
+  expect trace.approach_to(at(3, 4, 5)).point == at(3, 0)
+  expect piece(at(1, 1, 0), at(1, 1, 9)).approach_to(at(5, 5, 2)).point == at(1, 1, 2)
+  expect piece(at(1, 1), at(1, 1)).approach_to(at(5, 5)).point == at(1, 1)
+}
+
+test "the nearest point is rounded down, on either side of zero" {
+  slope = piece(at(-9, 9), at(9, -9))
+  expect slope.approach_to(at(1, 0)).point == at(0, -1)
+  expect slope.approach_to(at(-1, 0)).point == at(-1, 0)
+}
+
+test "which segment is nearer is decided before rounding, even for the longest" {
+  corner = at(-edge, edge, edge)
+  diagonal = piece(at(-edge, -edge), at(edge, edge)).approach_to(corner)
+  expect diagonal.point == at(0, 0) and not diagonal.is_nearer(diagonal)
+
+  // Both pass within a nanometer of the origin.
+  near = piece(at(-edge, -edge), at(edge, edge - 1)).approach_to(at(0, 0))
+  far = piece(at(-edge, -edge), at(edge, edge - 2)).approach_to(at(0, 0))
+  expect near.is_nearer(far) and not far.is_nearer(near)
+}
