@@ -31,7 +31,7 @@
 - A signal is refused, with the part's name, if two of its parts have one name or a part's layer isn't the board's. So is a sound signal with a part that's off its center lines, by however little. A broken or looped one has its fault reported instead.
 - If a file has several mistakes, only one is named, and which one may depend on the order that things are listed in.
 - One fault is reported for each connection: a loop first, then a gap, then loose copper.
-- A gap is reported at the tip of the sender's copper that's nearest to a receiver that's cut off, or to an end of the copper that's cut off. That tip may be at a receiver that's reached, and if a long piece is missing, it may be a dead end's. A sender that touches no copper is named itself.
+- For the place of a break, a tip's nearest point is chosen by exact distance, and rounded afterward. If several are exactly as near, each makes a pair. An end that's drawn twice is still a tip, and so is one that only meets a receiver.
 - A trace with no length is ignored. A via from a layer to itself is refused, and so is a sender at the same place as one of its receivers.
 - A board with no groups is refused, as are an empty group, an unknown field, a repeated group or signal name, and two layers at one depth. So a signal is in just one group. A group of one signal is matched if its connection is sound.
 - A signal is refused if it gives both `receiver` and `receivers`, neither, an empty list, or two receivers with one name or place. A group is refused if it mixes the two forms, or if it has several signals and only one of them has some receiver's name.

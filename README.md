@@ -27,6 +27,18 @@ The exit code is 0 if every group is matched, 1 if one isn't, 2 for a mistake in
 
 The old checker also runs alone: `python3 legacy/copper_check.py boards/memory.json`.
 
+## The place of a break
+A broken signal has two sides: the copper that's joined to its sender, and all the copper and receivers that aren't. A *tip* is an end of a trace or via that no other copper meets, unless the sender is there. A receiver that's cut off is a tip too.
+
+Each tip is paired with the nearest point of the other side, which may be partway along a trace or via, and has its coordinates rounded down to nanometers. The report takes the pair that's closest together, counting depth, in whole nanometers rounded down.
+
+    A0 is broken: the copper from its sender stops at (59.999, 0) on top, short of U1, U2
+    DQ0 is broken: the copper at (50, 0.001) on top isn't joined to its route
+
+If a receiver is cut off, "stops at" names the pair's point on the sender's side, and a signal with `receivers` lists those that are cut off. Otherwise "the copper at" names the pair's other point. A tie goes to a pair whose tip is on the sender's side, and then to the named place with the least x, then y, then depth. A sender that touches no copper is named itself.
+
+The file can't always tell what you meant to draw. **The place can be elsewhere if the break has no tip, or if the sides come as close somewhere else.** For example, a via that's forgotten where two traces cross leaves no tip.
+
 ## Several receivers
 A line that visits several chips gives `receivers` in place of `receiver`, and is matched at each chip. This is A0 of the made-up boards/address.json. It starts 4 mm nearer the chips than the clock does, and passes through U1 on its way to U2.
 
@@ -124,7 +136,7 @@ The proofs start from the board and delays as they were read, and end at the res
 
 Copper means one signal's center lines, at any angle and with exact crossings, and copper that's drawn twice counts once. So a short between two signals isn't seen, and nor are traces that touch only at their edges. A signal is *sound* if it's neither broken nor looped. The exact definitions are in src/ways.stet.
 
-- **Gaps and loops.** A signal is called looped exactly when its copper has a loop. Otherwise it's called broken exactly when a receiver, or some of the copper, isn't joined to the sender. Neither kind passes, and its group isn't matched. It isn't proved that the place given is near the fault.
+- **Gaps and loops.** A signal is called looped exactly when its copper has a loop. Otherwise it's called broken exactly when a receiver, or some of the copper, isn't joined to the sender. Neither kind passes, and its group isn't matched. The receivers that are found to be cut off are exactly those that aren't joined to the sender, in their listed order. Writing their names after "short of" is only tested. It isn't proved that the place given is near the fault.
 - **Routes.** A sound signal's route to each receiver is the only way there from its sender. That route, and so its delay, is exactly what it would be if that were its only receiver.
 - **Dead ends.** Adding copper to a sound signal leaves its routes and delays exactly as they were, unless it makes a loop or isn't joined on. Parts that are only on the new copper change nothing either.
 - **Delays.** A signal's delay at a receiver is the sum of your figures for the stretches, passages and parts on its route there, with each stretch rounded down to a nanometer. Each part on the route counts once, and no other part counts. Once the files are read, the timing check only refuses a board if a route lacks a figure, or is too long to add up.
@@ -144,7 +156,7 @@ Copper means one signal's center lines, at any angle and with exact crossings, a
 - Reading the two files, including which names and receivers are refused, a part's name, layer and limits, and that the reader checks where each signal's parts are. So is that the reader and the Python checker ignore order and direction, and that the Python checker ignores parts. Generated boards are shuffled and run through the whole command, with the real Python.
 - The report's words, rounding, path lengths and pass lists, and that the advice is worked out from the right "early ps", tolerance and layer. The whole report is compared with a plain model on generated boards.
 - The sections, their layers and their order. A model checks them on generated drawings at any angle. Another checks the table and the advice on generated lines that visit several chips, and that advice is then added to the copper and checked again.
-- The place that's given for a fault. Two separate models check it, and the routes too, on thousands of generated drawings. One walks a grid at multiples of 45°, and the other takes any angle, out to the largest coordinates. A nick that's cut partway along a generated route's trace or via has to be reported at the nick. That test cuts none right at a junction, and such a break can be reported far away (see REVIEWS.md).
+- The place that's given for a fault. Two separate models check it, and the routes too, on thousands of generated drawings. One walks a grid at multiples of 45°. The other takes any angle, out to the largest coordinates, and works out a break's exact place by the rule above. Generated drawings are also nicked partway along their routes and at each junction, corner and pad, and have their receivers moved just off the copper. Each of those has to be reported where it was made.
 - The Python checker's totals and verdicts, and exit codes 2 and 3.
 
 A board of 2,000 signals and 250,000 segments takes a second or two. The time for one signal can grow with the square of its segments. A meander of 30,000 takes up to two seconds, and 30,000 that all fan out from one point take over twenty. A signal's time and memory also grow with its receivers times its segments. Two such meanders take under two seconds with 200 receivers each, but about ten seconds and 2.7 GB with 2,000. Time also grows with a signal's parts times its segments, and 20,000 parts on one such meander take about two seconds.

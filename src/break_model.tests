@@ -9,7 +9,9 @@ pub data Side { tips: List<Point>, segments: List<Segment> }
 // The place at (x / over, y / over).
 data Exact { x: i128, y: i128, depth: Int, over: i128 }
 
-fn exact(point: Point) -> Exact { Exact { x: point.x, y: point.y, depth: point.depth, over: 1 } }
+fn exact(point: Point) -> Exact {
+  Exact { x: point.x, y: point.y, depth: point.depth, over: 1 }
+}
 
 fn Exact.rounded_down(self) -> Point {
   Point { x: Int(@x.floor_div(@over)), y: Int(@y.floor_div(@over)), depth: @depth }

@@ -2,6 +2,7 @@
 part proofs/wiring, proofs/dead_ends
 
 import ./board { Part, Picoseconds }
+import ./breaks { Break, Side }
 import ./forest { Forest }
 import ./geometry { Point, Run, Segment, Spot, runs_of }
 import ./sections { Section, sections_of }
@@ -10,7 +11,7 @@ import ./ways { Stop, Way, are_joined, has_loop, is_all_joined, pad }
 // Each fault has a place for the designer to look.
 pub type Fault =
   | gap(Point, List<Size>)  // The sender's copper stops here, short of these receivers, by index.
-  | loose(Point)            // The receivers are reached, but the copper that starts here isn't.
+  | loose(Point)            // The receivers are reached, but the copper here isn't.
   | looped(Point)           // This is on a loop.
 
 // The sender, each place where the signal turns or changes layer, and the receiver. A branch that
@@ -222,18 +223,11 @@ fn trails_along(runs: [Run], sender: Point, receivers: [Point]) -> Tracing {
 
   is_reached = wiring.forest.joined_to(start, wiring.node_count())
   missed = unreached(goals, is_reached)
-  if not missed.is_empty() {
+  if not missed.is_empty() or is_reached[..runs.size].has(false) {
     pads = missed.map(index => receivers[index])
-    fail Fault.gap(
-      wiring.tip_at_gap(runs, is_reached, pads, first_receiver_node) else sender,
-      missed,
-    )
-  }
-
-  for index, run in runs {
-    invariant every i in 0..index { is_reached[i] }
-
-    if not is_reached[index] { fail Fault.loose(run.from) }
+    sides = wiring.sides_of_break(runs, is_reached, sender, pads, first_receiver_node)
+    if missed.is_empty() { fail Fault.loose(sides.place(:cut_off_side)) }
+    fail Fault.gap(sides.place(:joined_side), missed)
   }
 
   // With no loops, those are the only paths there are.
@@ -403,32 +397,30 @@ fn Wiring.link(edit self, run: Size, spot: Spot) {
   }
 }
 
-// The tip of the sender's copper that's nearest to a receiver that it misses, or to an end of the
-// copper that's cut off. It's none if the sender has no copper. The nodes from
-// `first_receiver_node` on are spots where there's only a receiver, so the copper can stop at one.
-fn Wiring.tip_at_gap(
+// The nodes from `first_receiver_node` on are spots where there's only a receiver, so a tip can be
+// at one.
+fn Wiring.sides_of_break(
   self,
   runs: [Run],
   is_reached: [Bool],
+  sender: Point,
   missed: [Point],
   first_receiver_node: Size,
-) -> Point? {
-  var tips = List<Point>(), cut_off = Set.of(missed)
+) -> Break {
+  // A sender that touches no copper is all of its side, and so is the place that's named.
+  var joined = Side { segments: [Segment { from: sender, to: sender }], tips: [] }
+  var cut_off = Side { segments: missed.map(at => Segment { from: at, to: at }), tips: copy missed }
   for index, run in runs {
+    edit side = if is_reached[index] { joined } else { cut_off }
+    side.segments.push(Segment { from: run.from, to: run.to })
     for end in [run.from, run.to] {
-      if not is_reached[index] {
-        cut_off.add(end)
-      } else if not (@spots.get(Spot.at(end)) is some(node) and node < first_receiver_node) {
-        tips.push(end)  // Neither the sender nor another run meets it.
+      if not (@spots.get(Spot.at(end)) is some(node) and node < first_receiver_node) {
+        side.tips.push(end)  // Neither the sender nor another run meets it.
       }
     }
   }
 
-  tips.min_by(tip => {
-    var width = tip.distance_to(missed[0])
-    for end in cut_off { width = min(width, tip.distance_to(end)) }
-    width
-  })
+  Break { joined, cut_off }
 }
 
 fn Wiring.route_on(self, nodes: [Int], parts: [Part], places: [List<Point>]) -> Route {

@@ -106,6 +106,30 @@ test "loose copper is reported" {
   expect across(straight + path([at(3, 1), at(5, 1)])) == :faulty(:loose(at(3, 1)))
 }
 
+test "on a tie, a tip on the sender's side comes first, and then the least x, y and depth" {
+  loose = path([at(2, 2), at(2, 3), at(7, 3)])
+  expect across(straight + loose) == :faulty(:loose(at(2, 2)))
+  expect across(straight + loose + path([at(6, 0), at(6, 1)])) == :faulty(:loose(at(6, 3)))
+
+  rungs = path([at(4, 1), at(4, 5)]) + path([at(4, -1), at(4, -5)]) + path([at(5, -1), at(5, -5)])
+  expect across(straight + rungs) == :faulty(:loose(at(4, -1)))
+
+  vias = path([at(0, 0), at(0, 0, 2), at(8, 0, 2)]) + path([at(0, 0), at(8, 0)])
+  expect trace_route(at(0, 0), at(4, 0, 1), vias) == :faulty(:gap(at(4, 0), [0]))
+}
+
+test "pairs that differ by under a nanometer can tie" {
+  loose = path([at(3, 5, 2), at(3, 50, 2)]) + path([at(6, -5), at(6, -50)])
+  long = path([at(-50, 0), at(50, 0)])
+  expect across(long + loose) == :faulty(:loose(at(3, 5, 2)))
+}
+
+// The receiver is 5 from one trace, and 5.4 from the other, at a place with a lesser x.
+test "a tip is only paired with its nearest point, even if another is within a nanometer of that" {
+  fork = path([at(-5, 9, 2), at(-5, -9, 2), at(-5, -9), at(5, -9), at(5, 9)])
+  expect trace_route(at(0, -9), at(0, 0), fork) == :faulty(:gap(at(5, 0), [0]))
+}
+
 test "a loop is reported, on the route or off it" {
   ring = each(
     path([at(2, 0), at(4, 3), at(6, 0)]),
