@@ -3,7 +3,8 @@
 // pieces are then treated as route_model treats its steps.
 import random { Rng }
 import ./board { Part }
-import ./break_model { Side, place_of_break }
+import ./break_model { place_of_break }
+import ./breaks { Side }
 import ./geometry { Point, Segment }
 import ./route { Route, trace_routes }
 import ./route_model { cut_off_among, flood, touches, without_dead_ends }
@@ -163,6 +164,8 @@ fn break_in(drawing: Drawing, pieces: [Piece], zoom: Zoom) -> Point {
   sender = mark_at(drawing.sender)
   reached = flood(pieces, sender)
   ends = pieces.flat_map(piece => [piece.0, piece.1])
+  if not ends.has(sender) { return zoom.point(sender) }
+
   tips = ends.filter(end => end != sender and ends.count(other => other == end) == 1)
   copper = drawing.segments.filter(one => one.from != one.to)
   missed = drawing.receivers.filter(pad => not reached.has(mark_at(pad)))
@@ -176,7 +179,7 @@ fn break_in(drawing: Drawing, pieces: [Piece], zoom: Zoom) -> Point {
       .map(one => zoom.segment(one)),
   })
 
-  place_of_break(zoom.point(sender), sides[0], sides[1], is_gap: not missed.is_empty())
+  place_of_break(sides[0], sides[1], is_gap: not missed.is_empty())
 }
 
 // Checks one drawing, and returns what kind of connection it was.

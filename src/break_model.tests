@@ -1,10 +1,8 @@
 // The rule for the place of a break, worked out slowly and in numbers of any size. It uses none of
 // the geometry module's sums.
 import big { Integer }
+import ./breaks { Side }
 import ./geometry { Point, Segment }
-
-// A receiver that's cut off is a tip, and a segment with no length.
-pub data Side { tips: List<Point>, segments: List<Segment> }
 
 // The place at (x / over, y / over).
 data Exact { x: i128, y: i128, depth: Int, over: i128 }
@@ -52,29 +50,27 @@ fn foot(segment: Segment, tip: Point) -> Exact? {
 }
 
 // There are several if they're exactly as near.
-fn Side.nearest_points(self, tip: Point) -> List<Point> {
-  places = @segments.flat_map(segment => [exact(segment.from), exact(segment.to)])
-    + @segments.filter_map(segment => foot(segment, tip))
+fn nearest_points(side: Side, tip: Point) -> List<Point> {
+  places = side.segments.flat_map(segment => [exact(segment.from), exact(segment.to)])
+    + side.segments.filter_map(segment => foot(segment, tip))
 
   places
     .filter(place => not places.any(other => other.is_nearer(place, tip)))
     .map(place => place.rounded_down())
 }
 
-pub fn place_of_break(sender: Point, joined: Side, cut_off: Side, is_gap: Bool) -> Point {
-  if joined.segments.is_empty() { return sender }
-
+pub fn place_of_break(joined: Side, cut_off: Side, is_gap: Bool) -> Point {
   // Each has its width, 0 if its tip is on the sender's side, and the place that it would name.
   var pairs = List<(Int, Int, Int, Int, Int)>()
   for tip in joined.tips {
-    for point in cut_off.nearest_points(tip) {
+    for point in nearest_points(cut_off, tip) {
       named = if is_gap { tip } else { point }
       pairs.push((tip.distance_to(point), 0, named.x, named.y, named.depth))
     }
   }
 
   for tip in cut_off.tips {
-    for point in joined.nearest_points(tip) {
+    for point in nearest_points(joined, tip) {
       named = if is_gap { point } else { tip }
       pairs.push((tip.distance_to(point), 1, named.x, named.y, named.depth))
     }

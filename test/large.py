@@ -88,6 +88,13 @@ long["traces"][10_000]["from"][0] += 0.000001
 code, report = run("the same, broken", [[long]])
 assert code == 1 and "stops at (0, 100) on top" in report
 
+# Every other dead end starts a micrometer short of the line, and one of them only a nanometer.
+teeth = [((10 * i + 5, i % 2), (10 * i + 5, 50)) for i in range(60_000)]
+comb = signal("comb", (0, 0), (600_000, 0), teeth + [((0, 0), (600_000, 0))])
+comb["traces"][40_001]["from"][1] = 0.000001
+code, report = run("30,000 loose pieces beside 30,000 dead ends", [[comb]])
+assert code == 1 and "the copper at (400.015, 0.000001) on top" in report
+
 lines = range(0, 100_000, 10)
 mesh = [((0, n), (100_000, n)) for n in lines] + [((n, 0), (n, 100_000)) for n in lines]
 code, report = run("100 million crossings", [[signal("mesh", (0, 0), (10, 10), mesh)]])
