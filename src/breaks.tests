@@ -25,3 +25,20 @@ test "passing over distant segments never changes the place" {
     expect sides.place(:cut_off_side) == place_of_break(sides.joined, sides.cut_off, is_gap: false)
   }
 }
+
+fn at(x: geometry.Coordinate, y: geometry.Coordinate) -> Point { Point { x, y, depth: 0 } }
+
+fn pad(x: geometry.Coordinate) -> Segment { Segment { from: at(x, 0), to: at(x, 0) } }
+
+// The tip at (0, 0) is 9 from a pad. The slanted trace is 9.1 away, though that would be rounded to
+// (5, 6), and tie with the other tip's 7.
+test "a tip's nearest point isn't passed over for one that rounding brings closer" {
+  var copper = [pad(107), Segment { from: at(0, 12), to: at(7, 6) }, pad(-9)]
+  copper.swap(2, each(0..3))
+  sides = Break {
+    joined: Side { segments: [pad(100), pad(0)], tips: [at(100, 0), at(0, 0)] },
+    cut_off: Side { segments: copy copper[..], tips: [] },
+  }
+
+  expect sides.place(:cut_off_side) == at(107, 0)
+}
