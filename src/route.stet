@@ -223,6 +223,9 @@ fn trails_along(runs: [Run], sender: Point, receivers: [Point]) -> Tracing {
 
   is_reached = wiring.forest.joined_to(start, wiring.node_count())
   missed = unreached(goals, is_reached)
+  prove are_the_cut_off(missed, runs, sender, receivers)
+  prove is_all_joined(runs, pad(sender)) == not is_reached[..runs.size].has(false)
+
   if not missed.is_empty() or is_reached[..runs.size].has(false) {
     pads = missed.map(index => receivers[index])
     sides = wiring.sides_of_break(runs, is_reached, sender, pads, first_receiver_node)
