@@ -195,6 +195,7 @@ pub proof fn only_one_trail(links: Links, one: [Int], other: [Int], from: Int, t
     if near[near.size - 1] == far[far.size - 1] {
       only_one_trail(links, near, far, from, near[near.size - 1])
     } else {
+      // Going out along one and back along the other is a trail.
       end_to_end(links, one, far.reversed())
 
       // They arrive from different sides, so together they'd be a loop.

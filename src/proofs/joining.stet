@@ -179,6 +179,8 @@ proof fn two_points_fix_a_line(run: Run, from: Point, to: Point) {
 
   line_has_least_step(run)
   prove to.minus(from).cross(run.line().step) == [0, 0, 0]
+
+  // So the two points are the ends of a trace or a via, as a Run's have to be.
   prove from.depth == to.depth or (from.x == to.x and from.y == to.y)
   other = Run { from, to }
   parallels_that_touch_have_one_line(other, run, Spot.at(from))

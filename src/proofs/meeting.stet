@@ -62,8 +62,6 @@ proof fn share_is_within(n: Int, excess: Fraction, start: Int, end: Int, part: I
 
   (offset, span) = (excess.scaled(n - start), (end - start) * excess.denominator)
   prove is_within(n, excess, start, end) == (min(0, span) <= offset <= max(0, span))
-
-  if start < end { prove span > 0 }
 }
 
 proof fn holds_what_it_reaches(run: Run, spot: Spot, part: Int, whole: Int) {
