@@ -1,11 +1,11 @@
 # Notes
 
 ## Open questions about the spec
-- Should a part that's off the route count? The ticket on parts puts a part's `ps` into "the signal's delay", wherever on its copper the part is. On a dead end that would break rule 1, and past a receiver or on another one's branch it would break rule 5. Those rules are kept, so a part counts only at the receivers whose routes pass it. One on a dead end is accepted and adds nothing, and the report doesn't mention it. Should it be refused instead?
+None.
 
 ## Rules that always hold
 1. A dead-end branch never adds to the path delay at any receiver, and nor does a part on one.
-2. Reordering or reversing the listed segments never changes the result.
+2. Reordering or reversing the listed segments never changes the result, including the place of a fault.
 3. A connection that's broken or looped anywhere is reported, and passes nowhere.
 4. Two signals that pass in one group never arrive further apart than its tolerance at a receiver that both have. In a group that uses `receiver`, every signal has the same one.
 5. A sound signal's delay at a receiver is exactly what it would be if that were its only receiver.
@@ -27,7 +27,7 @@
 - A passage's delay is for the layers where the signal enters and leaves a via, in either direction. Stacked vias are one passage, and a passage is never worked out from shorter ones.
 - If the route to any receiver of a sound signal uses a passage that has no delay, the exit code is 2 and there's no report, not even of faults. That includes stacked vias whose separate steps all have delays. A passage that only a dead end uses needs none.
 - A sender or receiver may be anywhere along a trace or via. The copper beyond it is a dead end, unless it leads to another receiver. A receiver that a route only passes doesn't divide that route's stretch or passage.
-- A part's delay counts once, unrounded, at each receiver whose route passes the part's exact place. That includes the route's two pads, the spot where a branch leaves it, and any layer of a via that it travels through. The unused end of a via is a dead end.
+- A part's delay counts once, unrounded, at each receiver whose route passes the part's exact place. That includes the route's two pads, the spot where a branch leaves it, and any layer of a via that it travels through. The unused end of a via is a dead end. A part on a dead end is accepted, since a terminating resistor sits past the last chip, and the report doesn't mention it.
 - A signal is refused, with the part's name, if two of its parts have one name or a part's layer isn't the board's. So is a sound signal with a part that's off its center lines, by however little. A broken or looped one has its fault reported instead.
 - If a file has several mistakes, only one is named, and which one may depend on the order that things are listed in.
 - One fault is reported for each connection: a loop first, then a gap, then loose copper.
