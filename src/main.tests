@@ -20,7 +20,7 @@ const faults_report: Str = embed "../test/faults.out"
 const address_report: Str = embed "../test/address.out"
 const matched_report: Str = embed "../test/matched.out"
 
-fn check(board_json: Str, delays_json: Str = sample_delays) -> CommandResult {
+pub fn check(board_json: Str, delays_json: Str = sample_delays) -> CommandResult {
   var outcome = CommandResult {}
   scenarios.run(main, autostart: false, () => {
     write_file("board", board_json)
@@ -63,7 +63,7 @@ test "the advice covers each layer that the route uses" with scenarios {
   )
 }
 
-fn refusal(message: Str) -> CommandResult {
+pub fn refusal(message: Str) -> CommandResult {
   CommandResult { exit_code: 2, stderr: "trace-delay: {message}\n" }
 }
 
@@ -73,67 +73,6 @@ test "a mistake in a file exits with 2, and prints no report" with scenarios {
     == refusal("delays: there's no delay for layer top")
   expect check(memory, `{"layers_ps_per_mm": {"top": 6, "inner": 7, "bottom": 6}}`)
     == refusal("delays: signal DQS_P: there's no delay for the passage between top and inner")
-}
-
-const receiver_cases = embed "../test/receivers/"
-const part_cases = embed "../test/parts/"
-const name_cases = embed "../test/names/"
-const break_cases = embed "../test/breaks/"
-
-fn case_file(name: Str) -> Text {
-  (_, bytes) = receiver_cases.first_where(file => file.0 == name)
-    else part_cases.first_where(file => file.0 == name)
-    else name_cases.first_where(file => file.0 == name)
-    else break_cases.first_where(file => file.0 == name)
-    else panic("there's no such file")
-  bytes.utf8_lossy()
-}
-
-fn check_case(name: Str) -> CommandResult {
-  check(case_file("{name}.json"), case_file("delays.json"))
-}
-
-test "signals are matched at each of their receivers" with scenarios {
-  (name, exit_code): (Str, u8) = each(("two_clocks", 0), ("broken", 1))
-  expect check_case(name) == CommandResult { exit_code, stdout: case_file("{name}.out") }
-}
-
-test "advice says which section needs the length, and what would still be early" with scenarios {
-  name = each("short_trunk", "forked_via", "still_early", "no_tolerance")
-  expect check_case(name) == CommandResult { exit_code: 1, stdout: case_file("{name}.out") }
-}
-
-test "a misspelled receiver or a mixed group exits with 2" with scenarios {
-  expect check_case("misspelled")
-    == refusal("board: signal A1: no other signal in its group has a receiver named U22")
-  expect check_case("mixed") == refusal("board: group address mixes receiver and receivers")
-}
-
-test "parts go into the delay, and so the verdicts and the advice" with scenarios {
-  (name, exit_code): (Str, u8) = each(
-    ("one_resistor", 1),
-    ("made_up_for", 0),
-    ("pads_and_vias", 0),
-    ("at_tolerance", 1),
-    ("before_both_chips", 1),
-  )
-
-  expect check_case(name) == CommandResult { exit_code, stdout: case_file("{name}.out") }
-}
-
-test "a part in a gap leaves the gap to be reported" with scenarios {
-  expect check_case("in_a_gap") == CommandResult { exit_code: 1, stdout: case_file("in_a_gap.out") }
-}
-
-test "a part that's off the copper or has another's name exits with 2" with scenarios {
-  expect check_case("off_copper") == refusal("board: signal DQ1: part R7 isn't on its copper")
-  expect check_case("same_name") == refusal("board: signal DQ1: two parts are named R8")
-}
-
-test "a space after a receiver's name exits with 2, and doesn't split the comparison"
-    with scenarios {
-  expect check_case("stray_space")
-    == refusal(`board: signal A0: the receiver name "U1 " begins or ends with a space`)
 }
 
 // Between them, these have every field that takes a name. The board has no layer named spare.
@@ -180,28 +119,6 @@ test "a space at either end of a name is refused, wherever in either file the na
 
   outcome = check(files[0].join("\""), files[1].join("\""))
   expect outcome.exit_code == 2 and outcome.stdout == "" and outcome.stderr.ends_with(message)
-}
-
-test "names that differ in any other way are different" with scenarios {
-  name = each("u1", "U 1", "U1\u{a0}")
-  expect check(case_file("stray_space.json").replace("U1 ", name)).exit_code == 0
-}
-
-test "a name may have spaces inside it" with scenarios {
-  expect check_case("inner_spaces") == CommandResult { stdout: case_file("inner_spaces.out") }
-}
-
-test "a break is reported with its place, and the receivers that it cuts off" with scenarios {
-  name = each(
-    "at_a_dead_end",
-    "short_branch",
-    "short_of_a_tee",
-    "misplaced_receiver",
-    "loose_dead_end",
-    "tie_and_bare_sender",
-  )
-
-  expect check_case(name) == CommandResult { exit_code: 1, stdout: case_file("{name}.out") }
 }
 
 // Each receiver has its own branch off one trunk. They're listed in any order, and any of them may
