@@ -1,30 +1,64 @@
 // Chooses the place to name for a break, which is where its two sides come closest.
-import ./geometry { Approach, Point, Segment }
+import ./geometry { Approach, Point, Run, Segment, Spot }
+
+// `is_joined` says of each run whether it's joined to the sender, `junctions` are the spots where
+// runs meet, and `missed` has the receivers that are cut off.
+pub fn locate_break(
+  runs: [Run],
+  is_joined: [Bool],
+  junctions: Set<Spot>,
+  sender: Point,
+  missed: [Point],
+) -> Point {
+  // A sender that touches no copper is all of its side, and so is the place that's named.
+  var joined = Side { segments: [Segment { from: sender, to: sender }], tips: [] }
+  var cut_off = Side { segments: missed.map(at => Segment { from: at, to: at }), tips: copy missed }
+  for index, run in runs {
+    edit side = if is_joined[index] { joined } else { cut_off }
+    side.segments.push(Segment { from: run.from, to: run.to })
+    for end in [run.from, run.to] {
+      if is_tip(end, junctions, sender) { side.tips.push(end) }
+    }
+  }
+
+  // For a gap, the report says where the sender's copper stops. Otherwise it names the loose
+  // copper.
+  Break { joined, cut_off }.place_on(if missed.is_empty() { :cut_off } else { :joined })
+}
+
+// An end that only meets a receiver is still a tip.
+fn is_tip(end: Point, junctions: Set<Spot>, sender: Point) -> Bool {
+  end != sender and not junctions.has(Spot.at(end))
+}
 
 // A pad is a segment with no length.
 pub data Side { segments: List<Segment>, tips: List<Point> }
 
 // The copper that's joined to the sender, and all the copper and receivers that aren't.
-pub data Break { joined: Side, cut_off: Side }
+data Break { joined: Side, cut_off: Side }
+
+// A tie goes to a tip on the sender's side.
+table WhichSide | tie_rank: Int {
+  joined        | 0
+  cut_off       | 1
+}
 
 // A tip and the nearest point of the other side. Of two Pairs, the lesser is preferred.
-data Pair { width: Size, is_tip_cut_off: Bool, named: Point }
+data Pair { width: Size, tie_rank: Int, named: Point }
 Pair is Ordered
 
-pub type Naming = joined_side | cut_off_side
-
-// Returns one of the two points of the closest pair.
-pub fn Break.place(self, naming: Naming) -> Point {
+// Returns the closest pair's point on `named_side`.
+fn Break.place_on(self, named_side: WhichSide) -> Point {
   var closest: Pair? = none
-  for is_tip_cut_off in [false, true] {
-    (own, other) = if is_tip_cut_off { (@cut_off, @joined) } else { (@joined, @cut_off) }
-    names_the_tip = is_tip_cut_off == (naming == :cut_off_side)
+  for tip_side in WhichSide.all {
+    (own, other) = if tip_side == :joined { (@joined, @cut_off) } else { (@cut_off, @joined) }
     batches = other.segments.chunks(other.segments.size.isqrt() + 1).map(batch_of)
     for tip in own.tips {
       near = batches.filter(batch => closest is not some(best) or batch.may_match(best, tip))
       for point in nearest_points(near, tip) {
-        named = if names_the_tip { tip } else { point }
-        pair = Pair { width: tip.distance_to(point), is_tip_cut_off, named }
+        // A pair has one point on each side, so if the tip isn't on the named one, `point` is.
+        named = if tip_side == named_side { tip } else { point }
+        pair = Pair { width: tip.distance_to(point), tie_rank: tip_side.tie_rank, named }
         closest = min(closest else pair, pair)
       }
     }

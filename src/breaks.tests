@@ -21,8 +21,8 @@ test "passing over distant segments never changes the place" {
   var rng = random.new(1)
   for _ in 0..5000 {
     sides = Break { joined: crowded_side(edit rng), cut_off: crowded_side(edit rng) }
-    expect sides.place(:joined_side) == place_of_break(sides.joined, sides.cut_off, is_gap: true)
-    expect sides.place(:cut_off_side) == place_of_break(sides.joined, sides.cut_off, is_gap: false)
+    expect sides.place_on(:joined) == place_of_break(sides.joined, sides.cut_off, is_gap: true)
+    expect sides.place_on(:cut_off) == place_of_break(sides.joined, sides.cut_off, is_gap: false)
   }
 }
 
@@ -40,5 +40,5 @@ test "a tip's nearest point isn't passed over for one that rounding brings close
     cut_off: Side { segments: copy copper[..], tips: [] },
   }
 
-  expect sides.place(:cut_off_side) == at(107, 0)
+  expect sides.place_on(:cut_off) == at(107, 0)
 }

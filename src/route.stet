@@ -2,7 +2,7 @@
 part proofs/wiring, proofs/dead_ends
 
 import ./board { Part, Picoseconds }
-import ./breaks { Break, Side }
+import ./breaks { locate_break }
 import ./forest { Forest }
 import ./geometry { Point, Run, Segment, Spot, runs_of }
 import ./sections { Section, sections_of }
@@ -211,7 +211,6 @@ fn trails_along(runs: [Run], sender: Point, receivers: [Point]) -> Tracing {
 
   var wiring = Wiring.of(runs)
   start = wiring.attach_pad(sender, runs)
-  first_receiver_node = wiring.node_count()
   goals = wiring.attach_pads(receivers, runs)
   proof finished_wiring_tells_all(wiring, pad(sender), pad(sender))
   prove every i, receiver in receivers {
@@ -228,9 +227,9 @@ fn trails_along(runs: [Run], sender: Point, receivers: [Point]) -> Tracing {
 
   if not missed.is_empty() or is_reached[..runs.size].has(false) {
     pads = missed.map(index => receivers[index])
-    sides = wiring.sides_of_break(runs, is_reached, sender, pads, first_receiver_node)
-    if missed.is_empty() { fail Fault.loose(sides.place(:cut_off_side)) }
-    fail Fault.gap(sides.place(:joined_side), missed)
+    place = locate_break(runs, is_reached, wiring.junctions(), sender, pads)
+    if missed.is_empty() { fail Fault.loose(place) }
+    fail Fault.gap(place, missed)
   }
 
   // With no loops, those are the only paths there are.
@@ -400,30 +399,17 @@ fn Wiring.link(edit self, run: Size, spot: Spot) {
   }
 }
 
-// The nodes from `first_receiver_node` on are spots where there's only a receiver, so a tip can be
-// at one.
-fn Wiring.sides_of_break(
-  self,
-  runs: [Run],
-  is_reached: [Bool],
-  sender: Point,
-  missed: [Point],
-  first_receiver_node: Size,
-) -> Break {
-  // A sender that touches no copper is all of its side, and so is the place that's named.
-  var joined = Side { segments: [Segment { from: sender, to: sender }], tips: [] }
-  var cut_off = Side { segments: missed.map(at => Segment { from: at, to: at }), tips: copy missed }
-  for index, run in runs {
-    edit side = if is_reached[index] { joined } else { cut_off }
-    side.segments.push(Segment { from: run.from, to: run.to })
-    for end in [run.from, run.to] {
-      if not (@spots.get(Spot.at(end)) is some(node) and node < first_receiver_node) {
-        side.tips.push(end)  // Neither the sender nor another run meets it.
-      }
-    }
+// The spots where two or more runs meet.
+fn Wiring.junctions(self) -> Set<Spot> {
+  var run_counts = List.filled(@node_count(), 0)
+  for (_, node) in @forest.links { run_counts[node] += 1 }
+
+  var found = Set<Spot>()
+  for spot, node in @spots {
+    if run_counts[node] > 1 { found.add(spot) }
   }
 
-  Break { joined, cut_off }
+  found
 }
 
 fn Wiring.route_on(self, nodes: [Int], parts: [Part], places: [List<Point>]) -> Route {
