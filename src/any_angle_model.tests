@@ -6,6 +6,7 @@ import ./board { Part }
 import ./break_model { place_of_break }
 import ./breaks { Side }
 import ./geometry { Point, Segment }
+import ./part_delays { PartsDelay }
 import ./route { Route, trace_routes }
 import ./route_model { cut_off_among, flood, touches, without_dead_ends }
 import ./sample_boards { Drawing, parts_at }
@@ -152,7 +153,7 @@ fn layer_with_most(route: Route) -> geometry.Depth? {
 }
 
 // Cuts the copper at the parts too, and adds up those that are left once the dead ends are gone.
-fn delay_of_parts(drawing: Drawing, receiver: Mark) -> route.PartsDelay {
+fn delay_of_parts(drawing: Drawing, receiver: Mark) -> PartsDelay {
   marked = Drawing { ..drawing, receivers: drawing.receivers + drawing.parts.map(part => part.at) }
   path = without_dead_ends(pieces_of(marked), [mark_at(drawing.sender), receiver])
   passed = drawing.parts.filter(part => path.any(piece => touches(piece, mark_at(part.at))))

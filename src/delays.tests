@@ -1,4 +1,5 @@
 import ./geometry { Coordinate, Point }
+import ./part_delays { PartsDelay }
 
 const layers: List<Layer> = [
   Layer { name: "top", depth: 0 },
@@ -53,7 +54,7 @@ test "a delay that's too long to add up is refused" {
   expect delay_through(zigzag) fails Invalid { .. }
 }
 
-fn one_millimeter_with(parts_delay: route.PartsDelay) -> Delay {
+fn one_millimeter_with(parts_delay: PartsDelay) -> Delay {
   Delays.read(sample, layers).along(Route { corners: [on(0, 0), on(0, 1_000_000)], parts_delay })
 }
 

@@ -1,12 +1,13 @@
 // Traces a connection from its sender to each of its receivers.
-part proofs/wiring, proofs/dead_ends
+part proofs/dead_ends
 
-import ./board { Part, Picoseconds }
+import ./board { Part }
 import ./breaks { locate_break }
-import ./forest { Forest }
 import ./geometry { Point, Run, Segment, Spot, runs_of }
+import ./part_delays { PartsDelay, delay_along, places_on }
 import ./sections { Section, sections_of }
-import ./ways { Stop, Way, are_joined, has_loop, is_all_joined, pad }
+import ./ways { Stop, Way, are_joined, are_the_cut_off, has_loop, is_all_joined, pad }
+import ./wiring { Reach, Wiring }
 
 // Each fault has a place for the designer to look.
 pub type Fault =
@@ -18,7 +19,6 @@ pub type Fault =
 // the signal only passes adds no corner, so it can't even change how a length is rounded. Nor
 // does a part, and `parts_delay` is the total for those that the route passes.
 pub data Route { corners: List<Point>, parts_delay: PartsDelay = 0 }
-pub type PartsDelay = Picoseconds where 0 <= it
 
 pub fn Route.legs(self) -> List<Segment> {
   List.filled_by(@corners.size - 1, i => Segment { from: @corners[i], to: @corners[i + 1] })
@@ -51,20 +51,6 @@ pub spec fn Connection.is_true_of(
   }
 }
 
-// `missed` has each receiver that isn't joined to the sender, in their order, and no other.
-pub spec fn are_the_cut_off(
-  missed: [Size],
-  runs: [Run],
-  sender: Point,
-  receivers: [Point],
-) -> Bool {
-  (every i in 1..missed.size { missed[i - 1] < missed[i] })
-    and (every index in missed { index < receivers.size })
-    and every index, receiver in receivers {
-      missed.has(index) == not are_joined(runs, pad(sender), pad(receiver))
-    }
-}
-
 pub spec fn Route.is_only_way(
   self,
   runs: [Run],
@@ -91,9 +77,36 @@ pub fn trace_routes(
     and result.is_true_of(runs_of(segments), sender, receivers, parts)
 
   runs = runs_of(segments)
-  found = trails_along(runs, sender, receivers) catch fault { return :faulty(fault) }
+  wiring = Wiring.of(runs, sender, receivers) catch e { return :faulty(:looped(e.through)) }
+  if break_in(wiring, runs, sender, receivers) is some(fault) { return :faulty(fault) }
+
+  trails = wiring.trails(sender, receivers)
   places = places_on(runs, parts)
-  :routed(found.trails.map(nodes => found.wiring.route_on(nodes, parts, places)), found.sections)
+  routes = trails.map(trail => Route {
+    corners: wiring.corners_on(trail),
+    parts_delay: delay_along(wiring, trail, parts, places),
+  })
+
+  :routed(routes, sections_of(trails, node => wiring.spot_at(node)))
+}
+
+// A gap is reported ahead of loose copper.
+fn break_in(wiring: Wiring, runs: [Run], sender: Point, receivers: [Point]) -> Fault? {
+  proved require wiring.runs == runs, wiring.is_finished(sender, receivers), not has_loop(runs)
+
+  claim if result is some(fault) {
+    Connection.faulty(fault).is_true_of(runs, sender, receivers, [])
+  } else {
+    is_all_joined(runs, pad(sender))
+      and every receiver in receivers { are_joined(runs, pad(sender), pad(receiver)) }
+  }
+
+  Reach { is_joined, missed } = wiring.reach(sender, receivers)
+  if missed.is_empty() and not is_joined.has(false) { return none }
+
+  pads = missed.map(index => receivers[index])
+  place = locate_break(runs, is_joined, wiring.junctions(), sender, pads)
+  if missed.is_empty() { :loose(place) } else { :gap(place, missed) }
 }
 
 // Reversing any of the segments, and then putting them in any order, gives the same routes, or the
@@ -186,290 +199,4 @@ pub proof fn other_receivers_are_ignored(
       and trace_routes(sender, [receivers[index]], segments, parts) returns alone {
     alone is :routed(only, _) and only == [routes[index]]
   }
-}
-
-// The one trail through the wiring to each receiver. Parts play no role in finding it.
-data Tracing { wiring: Wiring, trails: List<List<Int>>, sections: List<Section> }
-
-fn trails_along(runs: [Run], sender: Point, receivers: [Point]) -> Tracing {
-  proved require geometry.are_apart(runs)
-
-  claim if succeeds {
-    not has_loop(runs)
-      and is_all_joined(runs, pad(sender))
-      and result.wiring.runs == runs
-      and result.trails.size == receivers.size
-      and every i, receiver in receivers {
-        are_joined(runs, pad(sender), pad(receiver))
-          and result.wiring.is_only_trail(result.trails[i], sender, receiver)
-      }
-  }
-
-  claim if fails fault {
-    Connection.faulty(fault).is_true_of(runs, sender, receivers, [])
-  }
-
-  var wiring = Wiring.of(runs)
-  start = wiring.attach_pad(sender, runs)
-  goals = wiring.attach_pads(receivers, runs)
-  proof finished_wiring_tells_all(wiring, pad(sender), pad(sender))
-  prove every i, receiver in receivers {
-    are_joined(runs, pad(sender), pad(receiver))
-      == forest.are_joined(wiring.forest.links, start, goals[i])
-  } by {
-    joined_alike(wiring, pad(sender), pad(receiver))
-  }
-
-  is_reached = wiring.forest.joined_to(start, wiring.node_count())
-  missed = unreached(goals, is_reached)
-  prove are_the_cut_off(missed, runs, sender, receivers)
-  prove is_all_joined(runs, pad(sender)) == not is_reached[..runs.size].has(false)
-
-  if not missed.is_empty() or is_reached[..runs.size].has(false) {
-    pads = missed.map(index => receivers[index])
-    place = locate_break(runs, is_reached, wiring.junctions(), sender, pads)
-    if missed.is_empty() { fail Fault.loose(place) }
-    fail Fault.gap(place, missed)
-  }
-
-  // With no loops, those are the only paths there are.
-  trails = wiring.forest.trails(start, goals, wiring.node_count())
-  prove every i, nodes in trails { wiring.is_only_trail(nodes, sender, receivers[i]) } by {
-    trail_is_the_only_way(wiring, nodes, pad(sender), pad(receivers[i]))
-  }
-
-  sections = sections_of(trails, node => wiring.spot_at(node))
-  Tracing { wiring, trails, sections }
-}
-
-// The index of each of these nodes that isn't reached.
-fn unreached(nodes: [Size], is_reached: [Bool]) -> List<Size> {
-  require every node in nodes { node < is_reached.size }
-
-  claim every i in 1..result.size { result[i - 1] < result[i] }
-  claim every index in result { index < nodes.size }
-  claim every index, node in nodes { result.has(index) == not is_reached[node] }
-
-  var found = List<Size>()
-  for index, node in nodes {
-    if not is_reached[node] { found.push(index) }
-  }
-
-  found
-}
-
-// A graph with no cycles, which links each run to the spots where it meets a pad or another run.
-// The runs are its first nodes, and the spots come after them.
-type Wiring {
-  runs: ProofOnly<List<Run>>,
-  run_count: Size,
-  spots: Map<Spot, Size> = Map(),
-  forest: Forest = Forest.new(),
-}
-  claim @run_count == @runs.size
-  claim every i, entry in @spots.entry_list() { entry.value == @run_count + i }
-  claim every link in @forest.links {
-    0 <= link.0 < @run_count <= link.1 < @run_count + @spots.size
-      and @runs[link.0].holds(@spots.entry_list()[link.1 - @run_count].key)
-  }
-
-fn Wiring.node_count(self) -> Size { @run_count + @spots.size }
-
-fn Wiring.spot_at(self, node: Int) -> Spot { @spots.key_at(node - @run_count) }
-
-// This fails at the first loop, so a dense mesh never has all of its crossings worked out.
-fn Wiring.of(runs: [Run]) -> Wiring {
-  proved require geometry.are_apart(runs)
-
-  claim if succeeds { result.runs == runs and result.has_all_meetings() }
-  claim if fails fault { fault is :looped(_) and has_loop(runs) }
-
-  var wiring = Wiring { runs: proof_only(runs), run_count: runs.size }
-  for index in 0..runs.size {
-    invariant wiring.runs == runs
-    invariant every i in 0..index {
-      every j in i + 1..runs.size { wiring.has_meeting(i, j) }
-    }
-
-    spec before = wiring
-    wiring.link_to_later_runs(index, runs)
-    prove every i in 0..index {
-      every j in i + 1..runs.size { wiring.has_meeting(i, j) }
-    } by {
-      prove before.has_meeting(i, j)
-    }
-  }
-
-  wiring
-}
-
-fn Wiring.link_to_later_runs(edit self, index: Size, runs: [Run]) {
-  proved require @runs == runs, geometry.are_apart(runs), index < runs.size
-
-  claim if succeeds {
-    @extends(old self) and every j in index + 1..runs.size { @has_meeting(index, j) }
-  }
-
-  claim if fails fault { fault is :looped(_) and has_loop(runs) }
-
-  run = runs[index]
-  for later in index + 1..runs.size {
-    invariant @extends(old self)
-    invariant every j in index + 1..later { @has_meeting(index, j) }
-
-    // The rest start further right still.
-    if runs[later].from.x > run.to.x {
-      prove every j in later..runs.size { @has_meeting(index, j) } by {
-        prove runs[j].from.x > run.to.x
-      }
-
-      break
-    }
-
-    prove not run.continues(runs[later])
-    spot = run.meeting(runs[later]) else continue
-    spec before = self
-    @link(index, spot)
-    @link(later, spot)
-    prove @extends(before)
-    prove every j in index + 1..later { @has_meeting(index, j) } by {
-      prove before.has_meeting(index, j)
-    }
-
-    prove @has_meeting(index, later)
-  }
-}
-
-// Returns the pad's node. A pad can be anywhere along a run.
-fn Wiring.attach_pad(edit self, point: Point, runs: [Run]) -> Size {
-  proved require @runs == runs
-
-  claim if succeeds {
-    @extends(old self) and @is_end(pad(point)) and result == @node_of(pad(point))
-  }
-
-  claim if fails fault { fault is :looped(_) and has_loop(runs) }
-
-  for index, run in runs {
-    invariant @extends(old self)
-    invariant every i in 0..index {
-      if runs[i].holds(Spot.at(point)) { @has_link(i, Spot.at(point)) }
-    }
-
-    if run.has(point) { @link(index, Spot.at(point)) }
-  }
-
-  @node_at(Spot.at(point))
-}
-
-fn Wiring.attach_pads(edit self, points: [Point], runs: [Run]) -> List<Size> {
-  proved require @runs == runs
-
-  claim if succeeds {
-    @extends(old self)
-      and result.size == points.size
-      and every i, point in points { @is_end(pad(point)) and result[i] == @node_of(pad(point)) }
-  }
-
-  claim if fails fault { fault is :looped(_) and has_loop(runs) }
-
-  var nodes = List<Size>()
-  for point in points { nodes.push(@attach_pad(point, runs)) }
-  nodes
-}
-
-fn Wiring.node_at(edit self, spot: Spot) -> Size {
-  claim @extends(old self) and @spots.get(spot) == result
-
-  next = @node_count()
-  @spots.get_or_insert(spot, next)
-}
-
-fn Wiring.link(edit self, run: Size, spot: Spot) {
-  proved require ways.lies_on(@runs, :spot(spot), :run(run))
-
-  claim if succeeds { @extends(old self) and @has_link(run, spot) }
-  claim if fails fault { fault is :looped(_) and has_loop(old @runs) }
-
-  node = @node_at(spot)
-  spec before = self
-  if not @forest.link(run, node) {
-    proof refused_link_is_a_loop(before, run, spot)
-    fail Fault.looped(spot.point)
-  }
-}
-
-// The spots where two or more runs meet.
-fn Wiring.junctions(self) -> Set<Spot> {
-  var run_counts = List.filled(@node_count(), 0)
-  for (_, node) in @forest.links { run_counts[node] += 1 }
-
-  var found = Set<Spot>()
-  for spot, node in @spots {
-    if run_counts[node] > 1 { found.add(spot) }
-  }
-
-  found
-}
-
-fn Wiring.route_on(self, nodes: [Int], parts: [Part], places: [List<Point>]) -> Route {
-  proved require are_places_of(places, @runs, parts)
-
-  spec stops = nodes.map(node => @stop_at(node))
-  claim result.corners == ways.corners_of(stops)
-  claim result.parts_delay.units == ways.delay_of_parts(@runs, stops, parts)
-
-  passed = @places_passed(nodes, places)
-  prove every part in parts { passed.has(part.at) == ways.passes(@runs, stops, part.at) }
-
-  units = parts.sum(part => if passed.has(part.at) { part.delay.units } else { 0 })
-  Route { corners: @corners_on(nodes), parts_delay: Picoseconds.units(units) }
-}
-
-fn Wiring.corners_on(self, nodes: [Int]) -> List<Point> {
-  claim result == ways.corners_of(nodes.map(node => @stop_at(node)))
-
-  var corners = List<Point>()
-  for node in nodes {
-    if node >= @run_count { corners.push(@spot_at(node).point) }
-  }
-
-  corners
-}
-
-// For each run, the places on it that have a part.
-fn places_on(runs: [Run], parts: [Part]) -> List<List<Point>> {
-  claim are_places_of(result, runs, parts)
-
-  places = parts.map(part => part.at)
-  runs.map(run => places.filter(place => run.has(place)))
-}
-
-// A route only uses a run from the spot where it enters to the one where it leaves. Those are
-// exact, and its corners aren't.
-fn Wiring.places_passed(self, nodes: [Int], places: [List<Point>]) -> Set<Point> {
-  claim every point: Point {
-    result.has(point) == any i in 0..nodes.size { @finds_at(nodes, places, i, point) }
-  }
-
-  var passed = Set<Point>()
-  for i in 1..nodes.size - 1 {
-    invariant every point: Point {
-      passed.has(point) == any j in 0..i { @finds_at(nodes, places, j, point) }
-    }
-
-    if nodes[i] >= @run_count { continue }
-    spec before = passed
-    for done, place in places[nodes[i]] {
-      invariant every point: Point {
-        passed.has(point)
-          == (before.has(point)
-            or (places[nodes[i]][..done].has(point) and @finds_at(nodes, places, i, point)))
-      }
-
-      if place.is_between(@spot_at(nodes[i - 1]), @spot_at(nodes[i + 1])) { passed.add(place) }
-    }
-  }
-
-  passed
 }

@@ -45,6 +45,20 @@ pub spec fn is_all_joined(runs: [Run], from: Stop) -> Bool {
   every index in 0..runs.size { are_joined(runs, from, :run(index)) }
 }
 
+// `missed` has each receiver that isn't joined to the sender, in their order, and no other.
+pub spec fn are_the_cut_off(
+  missed: [Size],
+  runs: [Run],
+  sender: Point,
+  receivers: [Point],
+) -> Bool {
+  (every i in 1..missed.size { missed[i - 1] < missed[i] })
+    and (every index in missed { index < receivers.size })
+    and every index, receiver in receivers {
+      missed.has(index) == not are_joined(runs, pad(sender), pad(receiver))
+    }
+}
+
 pub spec fn corners_of(stops: [Stop]) -> [Point] {
   stops.flat_map(stop => if stop is :spot(spot) { [spot.point] } else { [] })
 }

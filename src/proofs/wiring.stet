@@ -1,7 +1,7 @@
 // Why the trails through a Wiring are the ways along its copper.
-part of route
+part of wiring
 
-spec fn Wiring.stop_at(self, node: Int) -> Stop {
+pub spec fn Wiring.stop_at(self, node: Int) -> Stop {
   if @spots.entry_list().get(node - @run_count) is some(entry) {
     :spot(entry.key)
   } else {
@@ -53,6 +53,13 @@ spec fn Wiring.is_end(self, stop: Stop) -> Bool {
         if run.holds(spot) { @has_link(i, spot) }
       }
     })
+}
+
+// Every meeting of two runs has been linked, and so has every pad.
+pub spec fn Wiring.is_finished(self, sender: Point, receivers: [Point]) -> Bool {
+  @has_all_meetings()
+    and @is_end(pad(sender))
+    and every receiver in receivers { @is_end(pad(receiver)) }
 }
 
 proof fn trail_is_a_way(wiring: Wiring, nodes: [Int]) {
@@ -136,24 +143,14 @@ proof fn refused_link_is_a_loop(wiring: Wiring, index: Int, spot: Spot) {
   }
 }
 
-proof fn finished_wiring_tells_all(wiring: Wiring, from: Stop, to: Stop) {
-  require wiring.has_all_meetings(), wiring.is_end(from), wiring.is_end(to)
+proof fn finished_wiring_has_no_loop(wiring: Wiring) {
+  require wiring.has_all_meetings()
 
-  spec links = wiring.forest.links
   claim not ways.has_loop(wiring.runs)
-  claim ways.are_joined(wiring.runs, from, to)
-      == forest.are_joined(links, wiring.node_of(from), wiring.node_of(to)) by {
-    joined_alike(wiring, from, to)
-  }
-
-  claim every index in 0..wiring.runs.size {
-    ways.are_joined(wiring.runs, from, :run(index))
-      == forest.are_joined(links, wiring.node_of(from), index)
-  }
 
   prove every way: Way { not ways.is_loop(wiring.runs, way.stops) } by {
     way_is_a_trail(wiring, way.stops, way.stops[0], way.stops[0])
-    forest.trail_is_no_loop(links, way.stops.map(stop => wiring.node_of(stop)))
+    forest.trail_is_no_loop(wiring.forest.links, way.stops.map(stop => wiring.node_of(stop)))
   }
 }
 
@@ -177,22 +174,7 @@ proof fn trail_is_the_only_way(wiring: Wiring, nodes: [Int], from: Stop, to: Sto
   }
 }
 
-spec fn Wiring.finds_at(self, nodes: [Int], places: [List<Point>], i: Int, point: Point) -> Bool {
-  0 < i < nodes.size - 1
-    and 0 <= nodes[i] < min(@run_count, places.size)
-    and places[nodes[i]].has(point)
-    and @stop_at(nodes[i - 1]) is :spot(from)
-    and @stop_at(nodes[i + 1]) is :spot(to)
-    and point.lies_between(from, to)
-}
-
-spec fn are_places_of(places: [List<Point>], runs: [Run], parts: [Part]) -> Bool {
-  places.size == runs.size and every i, run in runs {
-    every part in parts { places[i].has(part.at) == run.holds(Spot.at(part.at)) }
-  }
-}
-
-spec fn Wiring.is_only_trail(self, nodes: [Int], sender: Point, receiver: Point) -> Bool {
+pub spec fn Wiring.is_only_trail(self, nodes: [Int], sender: Point, receiver: Point) -> Bool {
   every way: Way {
     if ways.leads(@runs, way.stops, pad(sender), pad(receiver)) {
       way.stops == nodes.map(node => @stop_at(node))
