@@ -9,6 +9,28 @@ spec fn moved(stop: Stop, runs: [Run], longer: [Run]) -> Stop {
   }
 }
 
+// Each of the runs is moved to one of `longer` that includes it.
+spec fn are_kept_in(runs: [Run], longer: [Run]) -> Bool {
+  every index, run in runs {
+    moved(:run(index), runs, longer) is :run(at)
+      and 0 <= at < longer.size
+      and longer[at].includes(run)
+  }
+}
+
+proof fn runs_are_kept(runs: [Run], segments: [Segment], longer: [Run], more: [Segment]) {
+  require geometry.are_runs_of(runs, segments), geometry.are_runs_of(longer, more)
+  require every segment in segments { more.has(segment) }
+
+  claim are_kept_in(runs, longer)
+
+  prove every index, run in runs {
+    any other in longer { other.includes(run) }
+  } by {
+    geometry.run_is_included(runs, index, segments, longer, more)
+  }
+}
+
 proof fn way_survives(
   stops: [Stop],
   runs: [Run],
@@ -22,13 +44,7 @@ proof fn way_survives(
   spec after = stops.map(stop => moved(stop, runs, longer))
   claim ways.is_way(longer, after)
 
-  prove every index, run in runs {
-    moved(:run(index), runs, longer) is :run(at)
-      and 0 <= at < longer.size
-      and longer[at].includes(run)
-  } by {
-    geometry.run_is_included(runs, index, segments, longer, more)
-  }
+  runs_are_kept(runs, segments, longer, more)
 
   prove every i in 1..stops.size {
     ways.lies_on(longer, after[i - 1], after[i]) or ways.lies_on(longer, after[i], after[i - 1])
@@ -47,11 +63,7 @@ proof fn way_survives(
 }
 
 proof fn still_lies_on(a: Stop, b: Stop, runs: [Run], longer: [Run]) {
-  require every index, run in runs {
-    moved(:run(index), runs, longer) is :run(at)
-      and 0 <= at < longer.size
-      and longer[at].includes(run)
-  }
+  require are_kept_in(runs, longer)
 
   claim if ways.lies_on(runs, a, b) {
     ways.lies_on(longer, moved(a, runs, longer), moved(b, runs, longer))
@@ -71,11 +83,7 @@ proof fn corners_stay(stops: [Stop], runs: [Run], longer: [Run]) {
 
 proof fn passes_the_same(stops: [Stop], runs: [Run], longer: [Run], i: Int, point: Point) {
   require ways.is_way(runs, stops)
-  require every index, run in runs {
-    moved(:run(index), runs, longer) is :run(at)
-      and 0 <= at < longer.size
-      and longer[at].includes(run)
-  }
+  require are_kept_in(runs, longer)
 
   claim ways.passes_at(longer, stops.map(stop => moved(stop, runs, longer)), i, point)
     == ways.passes_at(runs, stops, i, point)
@@ -108,13 +116,7 @@ proof fn parts_stay(
   spec after = stops.map(stop => moved(stop, runs, longer))
   claim ways.delay_of_parts(longer, after, parts + added) == ways.delay_of_parts(runs, stops, parts)
 
-  prove every index, run in runs {
-    moved(:run(index), runs, longer) is :run(at)
-      and 0 <= at < longer.size
-      and longer[at].includes(run)
-  } by {
-    geometry.run_is_included(runs, index, segments, longer, more)
-  }
+  runs_are_kept(runs, segments, longer, more)
 
   prove every point: Point {
     ways.passes(longer, after, point) == ways.passes(runs, stops, point)
