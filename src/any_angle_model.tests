@@ -6,9 +6,9 @@ import ./board { Part }
 import ./break_model { place_of_break }
 import ./breaks { Side }
 import ./geometry { Point, Segment }
+import ./model_graph { cut_off_among, flood, touches, without_dead_ends }
 import ./part_delays { PartsDelay }
 import ./route { Route, trace_routes }
-import ./route_model { cut_off_among, flood, touches, without_dead_ends }
 import ./sample_boards { Drawing, parts_at }
 import ./sections { Section }
 

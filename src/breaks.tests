@@ -1,5 +1,6 @@
 import random { Rng }
 import ./break_model { place_of_break }
+import ./sketch { at }
 
 // Everything is within a few nanometers, where ties are common and rounding decides the most.
 fn crowded_side(edit rng: Rng) -> Side {
@@ -25,8 +26,6 @@ test "passing over distant segments never changes the place" {
     expect sides.place_on(:cut_off) == place_of_break(sides.joined, sides.cut_off, is_gap: false)
   }
 }
-
-fn at(x: geometry.Coordinate, y: geometry.Coordinate) -> Point { Point { x, y, depth: 0 } }
 
 fn pad(x: geometry.Coordinate) -> Segment { Segment { from: at(x, 0), to: at(x, 0) } }
 

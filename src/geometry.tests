@@ -1,4 +1,5 @@
-fn at(x: Coordinate, y: Coordinate, depth: Depth = 0) -> Point { Point { x, y, depth } }
+import ./sketch { at }
+
 fn piece(from: Point, to: Point) -> Segment { Segment { from, to } }
 fn run(from: Point, to: Point) -> Run { Run { from, to } }
 

@@ -1,9 +1,6 @@
 import random
-import ./geometry { Coordinate, Depth }
-
-fn at(x: Coordinate, y: Coordinate, depth: Depth = 0) -> Point { Point { x, y, depth } }
-
-fn path(points: [Point]) -> List<Segment> { Route { corners: copy points }.legs() }
+import ./sample_boards { Drawing }
+import ./sketch { at, path }
 
 fn through(corners: [Point]) -> Connection { :routed([Route { corners: copy corners }], []) }
 
@@ -155,9 +152,7 @@ test "a slanted branch doesn't change a slanted route" (slope: (i16, i16), branc
 test "the order and direction of segments don't matter" (ends: List<[Tiny; 4]>, seed: u64) {
   segments = ends.map(e => Segment { from: at(e[0], e[1]), to: at(e[2], e[3]) })
   var rng = random.new(seed)
-  var mixed =
-    segments.map(s => if rng.below(2) == 0 { s } else { Segment { from: s.to, to: s.from } })
-  rng.shuffle(edit mixed)
+  mixed = Drawing { sender: at(0, 0), receivers: [at(3, 1)], segments }.relisted(edit rng).segments
   expect trace_route(at(0, 0), at(3, 1), mixed) == trace_route(at(0, 0), at(3, 1), segments)
 }
 

@@ -2,6 +2,7 @@
 // grid, and nibbles away dead ends until only a route and any loops are left.
 import random { Rng }
 import ./geometry { Point, Segment }
+import ./model_graph { cut_off_among, flood, touches, without_dead_ends }
 import ./route { Route, trace_routes }
 import ./sample_boards { Drawing }
 
@@ -24,36 +25,6 @@ fn steps_of(segments: [Segment]) -> List<Step> {
   }
 
   steps
-}
-
-pub fn touches<P: Equal>(step: (P, P), point: P) -> Bool { step.0 == point or step.1 == point }
-
-pub fn without_dead_ends<P: Plain + Equal>(take steps: List<(P, P)>, pads: [P]) -> List<(P, P)> {
-  loop {
-    tip = steps.find_where(step => [step.0, step.1].any(end => {
-      not pads.has(end) and steps.count(other => touches(other, end)) == 1
-    })) else return steps
-
-    _ = steps.remove(tip)
-  }
-}
-
-pub fn flood<P: Plain + Key>(steps: [(P, P)], start: P) -> Set<P> {
-  var reached = Set.of([start])
-  while steps.first_where(step => reached.has(step.0) != reached.has(step.1)) is some(step) {
-    reached.extend([step.0, step.1])
-  }
-
-  reached
-}
-
-pub fn cut_off_among<P: Plain + Key>(receivers: [P], reached: Set<P>) -> List<Size> {
-  var indexes = List<Size>()
-  for i, receiver in receivers {
-    if not reached.has(receiver) { indexes.push(i) }
-  }
-
-  indexes
 }
 
 fn corners_along(take steps: List<Step>, sender: Point) -> List<Point> {

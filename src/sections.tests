@@ -1,9 +1,6 @@
 import ./geometry { Coordinate, Point, Segment }
-import ./route { Route, trace_routes }
-
-fn at(x: Coordinate, y: Coordinate, depth: Depth = 0) -> Point { Point { x, y, depth } }
-
-fn path(points: [Point]) -> List<Segment> { Route { corners: copy points }.legs() }
+import ./route { trace_routes }
+import ./sketch { at, path }
 
 // The sender is at (0, 0).
 fn divided(receivers: [Point], segments: [Segment]) -> List<(List<Size>, Depth?)> {
