@@ -1,9 +1,12 @@
 // A plain model of the report on signals that visit several chips. Its sections come from how each
 // signal was made, and it finds their lengths by adding a micrometer at a time.
 import random { Rng }
+import server/scenarios { CommandResult }
+import ./board
 import ./geometry { Point }
-import ./route { Route }
-import ./sample_boards { Drawing, Plane, parts_at, thousandths }
+import ./main { check, single_spaced }
+import ./sample_boards { Drawing, Plane, SampleGroup, board_file, parts_at, thousandths }
+import ./sketch { path }
 
 // The way from one chip's branch to the next's: along the top, and then along `plane` and back up.
 // The chip is at the end of a stub, or right on the line. Lengths are in micrometers. There may be
@@ -19,9 +22,9 @@ data Visit {
 }
 
 // `listed` has each visit's index, in the order that the file gives their chips.
-pub data FlyBy { visits: List<Visit>, listed: List<Int> }
+data FlyBy { visits: List<Visit>, listed: List<Int> }
 
-pub fn FlyBy.drawing(self) -> Drawing {
+fn FlyBy.drawing(self) -> Drawing {
   sender = Point { x: 0, y: 0, depth: 0 }
   var here = sender, pads = List<Point>(), segments = List<geometry.Segment>()
   var resistors = List<(Point, Int)>()
@@ -30,11 +33,7 @@ pub fn FlyBy.drawing(self) -> Drawing {
     up = Point { ..down, x: down.x + visit.below * 1000 }
     pad = Point { ..up, y: visit.stub * 1000 }
     depth = visit.plane.depth
-    segments.append(
-      Route {
-        corners: [here, down, Point { ..down, depth }, Point { ..up, depth }, up, pad],
-      }.legs()
-    )
+    segments.append(path([here, down, Point { ..down, depth }, Point { ..up, depth }, up, pad]))
     pads.push(pad)
     resistors.push((Point { ..down, depth }, visit.line_resistor))
     if visit.stub > 0 { resistors.push((pad, visit.stub_resistor)) }
@@ -45,7 +44,7 @@ pub fn FlyBy.drawing(self) -> Drawing {
   Drawing { sender, receivers: @listed.map(i => pads[i]), names: @chips(), segments, parts }
 }
 
-pub fn FlyBy.chips(self) -> List<Text> { @listed.map(i => @visits[i].chip) }
+fn FlyBy.chips(self) -> List<Text> { @listed.map(i => @visits[i].chip) }
 
 fn FlyBy.path(self, index: Int) -> Int {
   @visits[..=index].sum(one => one.on_top + 2 * one.plane.depth / 1000 + one.below)
@@ -113,7 +112,7 @@ fn FlyBy.lengthened(self, part: Part, plane: Plane, added: Int) -> FlyBy {
 }
 
 // Returns the advice, without the signal's name, and the signal once that has been followed.
-pub fn FlyBy.advised(self, group: [FlyBy], tolerance: Int) -> (List<Text>, FlyBy) {
+fn FlyBy.advised(self, group: [FlyBy], tolerance: Int) -> (List<Text>, FlyBy) {
   var lines = List<Text>(), now = self
   for part in @parts() {
     plane = @plane_of(part)
@@ -149,12 +148,12 @@ fn FlyBy.copper(self) -> Int {
   @path(last) + @visits[..last].sum(visit => visit.stub)
 }
 
-pub fn FlyBy.passes(self, group: [FlyBy], tolerance: Int) -> Bool {
+fn FlyBy.passes(self, group: [FlyBy], tolerance: Int) -> Bool {
   @listed.all(i => @lead(i, group) <= tolerance)
 }
 
 // The signal's rows of the table, with single spaces and without its name.
-pub fn FlyBy.rows(self, group: [FlyBy], tolerance: Int) -> List<Text> {
+fn FlyBy.rows(self, group: [FlyBy], tolerance: Int) -> List<Text> {
   old_word = if group.all(other => other.copper() - @copper() <= 500) { "pass" } else { "fail" }
   @listed.map(i => {
     lead = @lead(i, group)
@@ -166,7 +165,7 @@ pub fn FlyBy.rows(self, group: [FlyBy], tolerance: Int) -> List<Text> {
 
 // The signals are near copies of one line. Any after the first two may stop short of the last
 // chips. About half the groups have resistors.
-pub fn generated_fly_bys(edit rng: Rng) -> List<FlyBy> {
+fn generated_fly_bys(edit rng: Rng) -> List<FlyBy> {
   planes = List.filled_by(1 + rng.below(4), _ => Plane.all[rng.below(3)])
   most_fs = 600 * rng.below(2)
   List.filled_by(2 + rng.below(3), signal => {
@@ -199,4 +198,57 @@ test "the generated signals get plenty of each kind of advice" {
   for words in ["on top", "on inner", "on bottom", "would still be"] {
     expect advice.count(lines => lines.contains(words)) >= 50
   }
+}
+
+fn check_fly_bys(signals: [FlyBy], tolerance_fs: Int) -> CommandResult {
+  tolerance_ps = board.Picoseconds.units(tolerance_fs)
+  check(board_file([SampleGroup { tolerance_ps, signals: signals.map(one => one.drawing()) }]))
+}
+
+const tolerances_fs = [0, 6, 295, 590, 1500]
+
+test "the table and the advice for several receivers agree with a plain model" (seed: u64)
+    with scenarios {
+  var rng = random.new(seed), rows = List<Text>(), advice = List<Text>()
+  group = generated_fly_bys(edit rng)
+  tolerance_fs = tolerances_fs[rng.below(5)]
+  tolerance = tolerance_fs * 1000
+  for i, signal in group {
+    rows.append(signal.rows(group, tolerance).map(row => "g0s{i} {row}"))
+    advice.append(signal.advised(group, tolerance).0.map(line => "g0s{i} {line}"))
+  }
+
+  outcome = check_fly_bys(group, tolerance_fs)
+  lines = single_spaced(outcome)
+  expect lines[2..lines.size - 5] == rows + advice
+  expect outcome.exit_code == if group.all(one => one.passes(group, tolerance)) { 0 } else { 1 }
+}
+
+// The lengthened signals are checked beside the old ones, so each is measured from the old latest.
+test "following all the advice makes nothing late, and leaves early just what it said" (seed: u64)
+    with scenarios {
+  var rng = random.new(seed)
+  group = generated_fly_bys(edit rng)
+  tolerance_fs = tolerances_fs[rng.below(5)]
+  lengthened = group.map(signal => signal.advised(group, tolerance_fs * 1000).1)
+  before = single_spaced(check_fly_bys(group, tolerance_fs))
+  after = single_spaced(check_fly_bys(group + lengthened, tolerance_fs))
+
+  for i, signal in group {
+    for chip in signal.chips() {
+      expect timing_in(after, "g0s{i} {chip} ") == timing_in(before, "g0s{i} {chip} ")
+
+      (lead, word) = timing_in(after, "g0s{group.size + i} {chip} ")
+      said = before.filter(line => line.starts_with("g0s{i} would") and line.ends_with(chip))
+      expect said.join("")
+        == if word == "pass" { "" } else { "g0s{i} would still be {lead} ps early at {chip}" }
+    }
+  }
+}
+
+// The last two cells of the row that starts this way.
+fn timing_in(lines: [Text], start: Str) -> (Text, Text) {
+  row = lines.first_where(line => line.starts_with(start)) else panic("there's no such row")
+  cells = row.words().list()
+  (cells[6], cells[7])
 }

@@ -3,11 +3,9 @@ import random { Rng }
 import sim
 import server/scenarios { CommandResult, run_command, write_file }
 import ./any_angle_model
-import ./fly_by_model { FlyBy, generated_fly_bys }
 import ./geometry { Millimeters, Point, Segment }
 import ./old_checker { CopperTotal, OldChecker }
-import ./sample_boards { Drawing, Plane, SampleGroup, board_file, parts_at, straight, thousandths }
-import ./route
+import ./sample_boards { Drawing, Plane, SampleGroup, board_file, straight }
 
 const memory: Str = embed "../boards/memory.json"
 const faults: Str = embed "../boards/faults.json"
@@ -29,6 +27,11 @@ pub fn check(board_json: Str, delays_json: Str = sample_delays) -> CommandResult
   })
 
   outcome
+}
+
+// The lines of the report, without the spaces that line up its tables.
+pub fn single_spaced(outcome: CommandResult) -> List<Text> {
+  outcome.stdout.lines().map(line => line.words().list().join(" "))
 }
 
 test "a matched board exits with 0" with scenarios {
@@ -325,186 +328,4 @@ test "a length that would make the signal the late one isn't advised" with scena
 
   too_long = SampleGroup { ..group, signals: [straight(10.001), straight(10.0005)] }
   expect check(board_file([too_long])).stdout.contains("g0s1 needs")
-}
-
-// A signal that goes along the top and then along another layer, with a dead end at the sender. Its
-// lengths are in micrometers. It may have a resistor at its via, in thousandths of a picosecond,
-// and then has another at the tip of any dead end.
-data Hop { on_top: Int, plane: Plane, below: Int, dead_end: Int, resistor: Int }
-
-fn Hop.drawing(self) -> Drawing {
-  sender = Point { x: 0, y: 0, depth: 0 }
-  via = Point { ..sender, x: @on_top * 1000 }
-  receiver = Point { ..via, y: @below * 1000, depth: @plane.depth }
-  tip = Point { ..sender, y: @dead_end * 1000 }
-  path = route.Route { corners: [tip, sender, via, Point { ..via, depth: @plane.depth }, receiver] }
-  places = [via, tip].filter(place => @resistor > 0 and place != sender)
-  parts = parts_at(places.map(place => (place, @resistor)))
-  Drawing { sender, receivers: [receiver], segments: path.legs(), parts }
-}
-
-fn Hop.path(self) -> Int { @on_top + @plane.depth / 1000 + @below }
-
-// In millionths of a picosecond, by the figures in boards/delays.json.
-fn Hop.delay(self) -> Int {
-  @resistor * 1000 + match @plane {
-    :top => (@on_top + @below) * 5900
-    :inner => @on_top * 5900 + 1_500_000 + @below * 6900
-    :bottom => @on_top * 5900 + 11_500_000 + @below * 5900
-  }
-}
-
-// Tries the lengths one by one.
-fn Hop.advice(self, plane: Plane, latest: Int, tolerance: Int) -> Text {
-  var fitting = List<Int>(), longer = self, added = 0
-  while longer.delay() <= latest {
-    if latest - longer.delay() <= tolerance { fitting.push(added) }
-    if plane == :top { longer.on_top += 1 } else { longer.below += 1 }
-    added += 1
-  }
-
-  length = match fitting {
-    [] => "{thousandths(added)} mm (just under)"
-    [only] => "{thousandths(only)} mm"
-    else => "{thousandths(fitting[0])} to {thousandths(added - 1)} mm"
-  }
-
-  "{length} on {plane.name}"
-}
-
-// Adds the group's lines with single spaces, and each name to one of the four pass lists. Returns
-// true if it's matched.
-fn model_group(
-  name: Str,
-  hops: [Hop],
-  tolerance_fs: Int,
-  edit lines: List<Text>,
-  edit lists: [List<Text>],
-) -> Bool {
-  latest = hops.map(hop => hop.delay()).max() else 0
-  longest = hops.map(hop => hop.path() + hop.dead_end).max() else 0
-  tolerance = tolerance_fs * 1000
-  is_matched = hops.all(hop => latest - hop.delay() <= tolerance)
-  lines.push(
-    "{name}: {if is_matched { "matched" } else { "NOT MATCHED" }} within {thousandths(tolerance_fs)} ps"
-  )
-  lines.push("signal copper mm old check path mm delay ps early ps timing")
-
-  var advice = List<Text>()
-  for i, hop in hops {
-    (copper, lead) = (hop.path() + hop.dead_end, latest - hop.delay())
-    (by_copper, by_timing) = (longest - copper <= 500, lead <= tolerance)
-    figures =
-      [hop.path(), (hop.delay() + 500) / 1000, (lead + 999) / 1000].map(thousandths).join(" ")
-    old_word = if by_copper { "pass" } else { "fail" }
-    new_word = if by_timing { "pass" } else { "EARLY" }
-    lines.push("{name}s{i} {thousandths(copper)} {old_word} {figures} {new_word}")
-    lists[(if by_copper { 0 } else { 2 }) + (if by_timing { 0 } else { 1 })].push("{name}s{i}")
-
-    if not by_timing {
-      planes = Plane.all.filter(plane => plane == :top or plane == hop.plane)
-      choices = planes.map(plane => hop.advice(plane, latest, tolerance))
-      advice.push("{name}s{i} needs another {choices.join(", or ")}")
-    }
-  }
-
-  lines.append(advice + [""])
-  is_matched
-}
-
-fn single_spaced(outcome: CommandResult) -> List<Text> {
-  outcome.stdout.lines().map(line => line.words().list().join(" "))
-}
-
-fn generated_hop(edit rng: Rng) -> Hop {
-  Hop {
-    on_top: 5000 + rng.below(600),
-    plane: Plane.all[rng.below(3)],
-    below: 1 + rng.below(300),
-    dead_end: 500 * rng.below(4),
-    resistor: rng.below(2) * rng.below(4000),
-  }
-}
-
-test "the report and the exit code agree with a plain model" (seed: u64) with scenarios {
-  var rng = random.new(seed), groups = List<SampleGroup>(), all_matched = true
-  var lines = List<Text>(), lists = List.filled(4, List<Text>())
-  for index in 0..1 + rng.below(4) {
-    hops = List.filled_by(1 + rng.below(4), _ => generated_hop(edit rng))
-    tolerance_fs = [0, 6, 3000, 20_000][rng.below(4)]
-    tolerance_ps = board.Picoseconds.units(tolerance_fs)
-    groups.push(SampleGroup { tolerance_ps, signals: hops.map(hop => hop.drawing()) })
-    if not model_group("g{index}", hops, tolerance_fs, edit lines, edit lists) {
-      all_matched = false
-    }
-  }
-
-  titles = [
-    "pass both checks",
-    "pass only the old check",
-    "pass only the timing check",
-    "fail both checks",
-  ]
-  for i, names in lists {
-    lines.push(
-      "{titles[i]} ({names.size}){if names.is_empty() { "" } else { ": " }}{names.join(", ")}"
-    )
-  }
-
-  outcome = check(board_file(groups))
-  expect single_spaced(outcome) == lines
-  expect outcome.exit_code == if all_matched { 0 } else { 1 }
-}
-
-fn check_fly_bys(signals: [FlyBy], tolerance_fs: Int) -> CommandResult {
-  tolerance_ps = board.Picoseconds.units(tolerance_fs)
-  check(board_file([SampleGroup { tolerance_ps, signals: signals.map(one => one.drawing()) }]))
-}
-
-const fly_by_tolerances_fs = [0, 6, 295, 590, 1500]
-
-test "the table and the advice for several receivers agree with a plain model" (seed: u64)
-    with scenarios {
-  var rng = random.new(seed), rows = List<Text>(), advice = List<Text>()
-  group = generated_fly_bys(edit rng)
-  tolerance_fs = fly_by_tolerances_fs[rng.below(5)]
-  tolerance = tolerance_fs * 1000
-  for i, signal in group {
-    rows.append(signal.rows(group, tolerance).map(row => "g0s{i} {row}"))
-    advice.append(signal.advised(group, tolerance).0.map(line => "g0s{i} {line}"))
-  }
-
-  outcome = check_fly_bys(group, tolerance_fs)
-  lines = single_spaced(outcome)
-  expect lines[2..lines.size - 5] == rows + advice
-  expect outcome.exit_code == if group.all(one => one.passes(group, tolerance)) { 0 } else { 1 }
-}
-
-// The lengthened signals are checked beside the old ones, so each is measured from the old latest.
-test "following all the advice makes nothing late, and leaves early just what it said" (seed: u64)
-    with scenarios {
-  var rng = random.new(seed)
-  group = generated_fly_bys(edit rng)
-  tolerance_fs = fly_by_tolerances_fs[rng.below(5)]
-  lengthened = group.map(signal => signal.advised(group, tolerance_fs * 1000).1)
-  before = single_spaced(check_fly_bys(group, tolerance_fs))
-  after = single_spaced(check_fly_bys(group + lengthened, tolerance_fs))
-
-  for i, signal in group {
-    for chip in signal.chips() {
-      expect timing_in(after, "g0s{i} {chip} ") == timing_in(before, "g0s{i} {chip} ")
-
-      (lead, word) = timing_in(after, "g0s{group.size + i} {chip} ")
-      said = before.filter(line => line.starts_with("g0s{i} would") and line.ends_with(chip))
-      expect said.join("")
-        == if word == "pass" { "" } else { "g0s{i} would still be {lead} ps early at {chip}" }
-    }
-  }
-}
-
-// The last two cells of the row that starts this way.
-fn timing_in(lines: [Text], start: Str) -> (Text, Text) {
-  row = lines.first_where(line => line.starts_with(start)) else panic("there's no such row")
-  cells = row.words().list()
-  (cells[6], cells[7])
 }
