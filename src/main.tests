@@ -1,11 +1,9 @@
-// These tests run the real main on a simulated machine, with the made-up boards.
-import random { Rng }
+// These tests run the real main on a simulated machine, with the made-up boards. The other tests of
+// the whole command use its `check`.
 import sim
 import server/scenarios { CommandResult, run_command, write_file }
-import ./any_angle_model
-import ./geometry { Millimeters, Point, Segment }
 import ./old_checker { CopperTotal, OldChecker }
-import ./sample_boards { Drawing, Plane, SampleGroup, board_file, straight }
+import ./sample_boards { Drawing, SampleGroup, board_file, straight }
 
 const memory: Str = embed "../boards/memory.json"
 const faults: Str = embed "../boards/faults.json"
@@ -76,81 +74,6 @@ test "a mistake in a file exits with 2, and prints no report" with scenarios {
     == refusal("delays: there's no delay for layer top")
   expect check(memory, `{"layers_ps_per_mm": {"top": 6, "inner": 7, "bottom": 6}}`)
     == refusal("delays: signal DQS_P: there's no delay for the passage between top and inner")
-}
-
-// Between them, these have every field that takes a name. The board has no layer named spare.
-const named_board = """
-  \{"layer_depths_mm": \{"top": 0, "bottom": 1.6}, "groups": [
-    \{"name": "bus", "tolerance_mm": 0, "tolerance_ps": 0, "signals": [\{
-      "name": "A0",
-      "sender": \{"layer": "top", "at": [0, 0]},
-      "receivers": [\{"name": "U1", "layer": "bottom", "at": [2, 0]}],
-      "traces": [\{"layer": "top", "from": [0, 0], "to": [2, 0]}],
-      "vias": [\{"at": [2, 0], "from": "top", "to": "bottom"}],
-      "parts": [\{"name": "R1", "layer": "top", "at": [1, 0], "ps": 9}]
-    }]},
-    \{"name": "clock", "tolerance_mm": 0, "tolerance_ps": 0, "signals": [\{
-      "name": "CK",
-      "sender": \{"layer": "top", "at": [0, 0]},
-      "receiver": \{"layer": "top", "at": [2, 0]}
-    }]}
-  ]}
-  """
-
-const named_delays = """
-  \{"layers_ps_per_mm": \{"top": 6, "bottom": 6, "spare": 7},
-  "passages": [\{"between": ["top", "bottom"], "ps": 11}, \{"between": ["spare", "top"], "ps": 2}]}
-  """
-
-table kind_of_name(word: Str) -> Text? {
-  "top" or "bottom" or "spare" => "layer"
-  "bus" or "clock"             => "group"
-  "A0" or "CK"                 => "signal"
-  "U1"                         => "receiver"
-  "R1"                         => "part"
-  else                         => none
-}
-
-test "a space at either end of a name is refused, wherever in either file the name is"
-    with scenarios {
-  var files = [named_board, named_delays].map(file => file.split('"').map(word => "{word}"))
-  edit words = files[each(0..2)]
-  edit name = words[each(0..words.size)]
-  kind = kind_of_name(name) else return
-  name = each(" {name}", "{name} ")
-  message = "the {kind} name \"{name}\" begins or ends with a space\n"
-
-  outcome = check(files[0].join("\""), files[1].join("\""))
-  expect outcome.exit_code == 2 and outcome.stdout == "" and outcome.stderr.ends_with(message)
-}
-
-// Each receiver has its own branch off one trunk. They're listed in any order, and any of them may
-// be on the wrong layer, or have a branch that's short at either end.
-test "a gap's line ends with just the receivers that are cut off, as they're listed" (seed: u64)
-    with scenarios {
-  var rng = random.new(seed), drawing = Drawing { ..straight(10), receivers: [] }
-  var chips = List.filled_by(1 + rng.below(6), i => i), cut_off = List<Text>()
-  rng.shuffle(edit chips)
-  for chip in chips {
-    var root = Point { x: (chip + 1) * 1_000_000, y: 0, depth: 0 }
-    var tip = Point { ..root, y: 5_000_000 }, pad = tip
-    slip = rng.below(6)
-    match slip {
-      0 => root.y += 1
-      1 => tip.y -= 1
-      2 => pad.depth = Plane.bottom.depth
-      else => {}
-    }
-
-    if slip < 3 { cut_off.push("U{chip}") }
-    drawing.names.push("U{chip}")
-    drawing.receivers.push(pad)
-    drawing.segments.push(Segment { from: root, to: tip })
-  }
-
-  report = check(board_file([SampleGroup { tolerance_ps: 1, signals: [drawing] }])).stdout
-  endings = report.lines().filter_map(line => line.cut_text(" on top, short of ").1)
-  expect endings == if cut_off.is_empty() { [] } else { [cut_off.join(", ")] }
 }
 
 test "a missing file or argument exits with 2" with scenarios {
@@ -226,106 +149,4 @@ test "each group has its own tolerance and its own latest signal" with scenarios
   expect check(board_file([wide, narrow])).exit_code == 0
   expect check(board_file([narrow, wide])).exit_code == 0
   expect check(board_file([wide, SampleGroup { ..wide, tolerance_ps: 5.899 }])).exit_code == 1
-}
-
-// The cells of the first signal's row, when it's matched against a trace of 10 mm.
-fn row_of(length: Millimeters) -> Text {
-  group = SampleGroup { tolerance_ps: 0.59, signals: [straight(length), straight(10)] }
-  check(board_file([group])).stdout.lines()[2].words().list().join(" ")
-}
-
-test "early ps is rounded up, so a signal that fails never looks within tolerance" with scenarios {
-  expect row_of(9.9) == "g0s0 9.900 pass 9.900 58.410 0.590 pass"
-  expect row_of(9.899999) == "g0s0 9.900 pass 9.900 58.410 0.591 EARLY"
-  expect row_of(9.999999) == "g0s0 10.000 pass 10.000 59.000 0.001 pass"
-}
-
-test "lengths and delays are rounded to the nearest, and a half goes up" with scenarios {
-  expect row_of(9.900001) == "g0s0 9.900 pass 9.900 58.410 0.590 pass"
-  expect row_of(9.9005) == "g0s0 9.901 pass 9.901 58.413 0.588 pass"
-  expect row_of(9.915) == "g0s0 9.915 pass 9.915 58.499 0.502 pass"
-}
-
-test "the old checker passes a total that's exactly its tolerance short" with scenarios {
-  expect row_of(9.5) == "g0s0 9.500 pass 9.500 56.050 2.950 EARLY"
-  expect row_of(9.499999) == "g0s0 9.500 fail 9.500 56.050 2.951 EARLY"
-}
-
-// Enlarges a model's drawing to about a millimeter a step, and folds it onto the board's layers.
-// Its parts move to the ends of segments, so that they're on the copper.
-fn on_board(drawing: Drawing) -> Drawing {
-  segments = drawing.segments.map(one => Segment { from: enlarged(one.from), to: enlarged(one.to) })
-  ends = segments.filter(one => one.from != one.to).map(one => one.to)
-  Drawing {
-    sender: enlarged(drawing.sender),
-    receivers: drawing.receivers.map(enlarged),
-    segments,
-    parts: List.filled_by(min(ends.size, drawing.parts.size), i => {
-      board.Part { ..drawing.parts[i], at: ends[i] }
-    }),
-  }
-}
-
-fn enlarged(point: Point) -> Point {
-  Point { x: point.x * 1_000_003, y: point.y * 700_001, depth: Plane.all[point.depth % 3].depth }
-}
-
-fn generated_group(edit rng: Rng) -> SampleGroup {
-  drawings = List.filled_by(6, _ => on_board(any_angle_model.draw(edit rng)))
-  signals = drawings.filter(drawing => drawing.sender != drawing.receivers[0]) + [straight(5)]
-  SampleGroup { tolerance_ps: board.Picoseconds.units(rng.below(60_000)), signals }
-}
-
-// The proofs can't see the file's reader or the Python checker, and this runs both.
-test "the whole result ignores the order and direction of traces and vias" (seed: u64)
-    with scenarios {
-  var rng = random.new(seed)
-  groups = List.filled_by(3, _ => generated_group(edit rng))
-  relisted = groups.map(group => SampleGroup {
-    ..group,
-    signals: group.signals.map(signal => signal.relisted(edit rng)),
-  })
-
-  outcome = check(board_file(groups))
-  expect outcome.stderr == "" and outcome.stdout.contains("pass both checks")
-  expect check(board_file(relisted)) == outcome
-}
-
-// Each drawing's receivers are named U0, U1 and so on. The last two signals have all of those.
-fn generated_bus(edit rng: Rng) -> SampleGroup {
-  group = generated_group(edit rng)
-  line = Drawing {
-    ..straight(4),
-    receivers: List.filled_by(4, i => Point { x: (i + 1) * 1_000_000, y: 0, depth: 0 }),
-  }
-
-  signals = (group.signals + [line, line]).map(drawing => {
-    pads = Set.of(drawing.receivers).keys().filter(pad => pad != drawing.sender)
-    Drawing { ..drawing, receivers: pads, names: List.filled_by(pads.size, i => "U{i}") }
-  })
-
-  SampleGroup { ..group, signals }
-}
-
-test "order and direction are ignored with several receivers too" (seed: u64) with scenarios {
-  var rng = random.new(seed)
-  group = generated_bus(edit rng)
-  relisted = SampleGroup {
-    ..group,
-    signals: group.signals.map(signal => signal.relisted(edit rng)),
-  }
-
-  outcome = check(board_file([group]))
-  expect outcome.stderr == "" and outcome.stdout.contains("U3")
-  expect check(board_file([relisted])) == outcome
-}
-
-// A micrometer takes 0.0059 ps, so no whole number of them makes up half a micrometer's lead.
-test "a length that would make the signal the late one isn't advised" with scenarios {
-  group = SampleGroup { tolerance_ps: 0, signals: [straight(9), straight(10.0005)] }
-  expect check(board_file([group])).stdout
-    .contains("g0s0 needs another 1.001 mm (just under) on top\n")
-
-  too_long = SampleGroup { ..group, signals: [straight(10.001), straight(10.0005)] }
-  expect check(board_file([too_long])).stdout.contains("g0s1 needs")
 }
