@@ -8,10 +8,13 @@ import ./report
 // What the two checks say about one signal.
 pub data Row { name: Text, receivers: List<Name?>, verdict: Verdict, copper: CopperTotal }
 
-pub fn Row.names_its_receivers(self) -> Bool { @receivers.any(name => name is not none) }
-
 // This holds no segments, so the report can't depend on how they were listed.
 pub data GroupFindings { name: Text, tolerance: GivenDelay, rows: List<Row> }
+
+// A group gives `receivers` for all of its signals, or `receiver` for all of them.
+pub fn GroupFindings.names_its_receivers(self) -> Bool {
+  @rows.any(row => row.receivers.any(name => name is not none))
+}
 
 pub fn GroupFindings.is_matched(self) -> Bool {
   claim result == every row in @rows { row.verdict.passes() }

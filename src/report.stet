@@ -10,52 +10,96 @@ import ./matching { Standing }
 import ./route { Fault, Route }
 
 pub fn text_of(groups: [GroupFindings], layers: [Layer], delays: Delays) -> Text {
-  var parts = groups.map(group => group_text(group, layers, delays))
-  parts.push(pass_lists(groups.flat_map(group => group.rows)))
-  parts.join("\n")
+  var paragraphs = groups.map(group => group_text(group, layers, delays))
+  paragraphs.push(pass_lists(groups.flat_map(group => group.rows)))
+  paragraphs.join("\n")
 }
 
 // A heading, a table, and then what to do about each signal that fails.
 fn group_text(group: GroupFindings, layers: [Layer], delays: Delays) -> Text {
   GroupFindings { name, tolerance, rows } = group
   outcome = if group.is_matched() { "matched" } else { "NOT MATCHED" }
-  var lines: List<Text> = ["{name}: {outcome} within {tolerance} ps"]
-  for line in table_of(rows).lines() { lines.push("  {line}") }
+  body = if group.names_its_receivers() {
+    table_for_several(rows)
+      + remedy_lines(rows, row => remedies_for_several(row, exactly(tolerance), layers, delays))
+  } else {
+    table_for_one(rows)
+      + remedy_lines(rows, row => [remedy_for_one(row, exactly(tolerance), layers, delays)])
+  }
 
+  "{name}: {outcome} within {tolerance} ps\n  {body.join("\n  ")}\n"
+}
+
+// Each remedy follows its signal's name.
+fn remedy_lines(rows: [Row], remedies: fn(Row) -> List<Text>) -> List<Text> {
+  var lines = List<Text>()
   for row in rows {
-    for remedy in remedies(row, exactly(tolerance), layers, delays) {
-      lines.push("  {row.name} {remedy}")
-    }
+    if row.verdict.passes() { continue }
+    for remedy in remedies(row) { lines.push("{row.name} {remedy}") }
   }
 
-  lines.join("\n") + "\n"
+  lines
 }
 
-// Each of these follows the signal's name.
-fn remedies(row: Row, tolerance: Delay, layers: [Layer], delays: Delays) -> List<Text> {
-  if row.verdict.passes() { return [] }
+// A group that gives `receiver` has a line for each signal.
+fn table_for_one(rows: [Row]) -> List<Text> {
+  table_lines(["signal"], rows.map(row => [row.name] + result_cells(row, 0)))
+}
 
+fn remedy_for_one(row: Row, tolerance: Delay, layers: [Layer], delays: Delays) -> Text {
   match row.verdict {
-    :faulty(fault) => ["is {describe_fault(fault, row.receivers, layers)}"]
-    :timed(standings, sections) if row.names_its_receivers() => {
-      plan = plan_for(standings.map(standing => standing.lead), sections, tolerance, delays)
-      describe_plan(plan, row.receivers.filter_map(name => name), layers)
-    }
-    :timed(standings, _) => {
-      choices = depths_visited(standings[0].timing.route).map(depth => {
-        extra = extra_length(standings[0].lead, tolerance, delays.rate_at(depth))
-        "{describe_length(extra)} on {name_at(layers, depth)}"
-      })
+    :faulty(fault) => describe_fault(fault, layers)
+    :timed([standing], _) => describe_choices(standing, tolerance, layers, delays)
+    :timed(_, _) => panic("a signal that gives `receiver` has just one")
+  }
+}
 
-      ["needs another {choices.join(", or ")}"]
+// The length may be added on any layer that the route visits.
+fn describe_choices(standing: Standing, tolerance: Delay, layers: [Layer], delays: Delays) -> Text {
+  choices = depths_visited(standing.timing.route).map(depth => {
+    extra = extra_length(standing.lead, tolerance, delays.rate_at(depth))
+    "{describe_length(extra)} on {name_at(layers, depth)}"
+  })
+
+  "needs another {choices.join(", or ")}"
+}
+
+// A group that gives `receivers` has a line for each signal and receiver.
+fn table_for_several(rows: [Row]) -> List<Text> {
+  var cells = List<List<Text>>()
+  for row in rows {
+    for i, receiver in receiver_names(row) {
+      cells.push([row.name, receiver] + result_cells(row, i))
+    }
+  }
+
+  table_lines(["signal", "receiver"], cells)
+}
+
+fn remedies_for_several(row: Row, tolerance: Delay, layers: [Layer], delays: Delays) -> List<Text> {
+  receivers = receiver_names(row)
+  match row.verdict {
+    :faulty(fault) if fault is :gap(_, missed) => [
+      "{describe_fault(fault, layers)}, short of {names_at(missed, receivers)}",
+    ]
+    :faulty(fault) => [describe_fault(fault, layers)]
+    :timed(standings, sections) => {
+      plan = plan_for(standings.map(standing => standing.lead), sections, tolerance, delays)
+      describe_plan(plan, receivers, layers)
     }
   }
 }
+
+fn receiver_names(row: Row) -> List<Name> {
+  row.receivers.map(name => name else panic("a group has one form"))
+}
+
+fn names_at(indexes: [Size], names: [Name]) -> Text { indexes.map(i => names[i]).join(", ") }
 
 fn describe_plan(plan: Plan, receivers: [Name], layers: [Layer]) -> List<Text> {
   var lines: List<Text> = plan.additions.map(addition => {
     length = "{decimal.text(addition.micrometers, 3)} mm on {name_at(layers, addition.layer)}"
-    "needs another {length}, in the section for {addition.receivers.map(i => receivers[i]).join(", ")}"
+    "needs another {length}, in the section for {names_at(addition.receivers, receivers)}"
   })
 
   for i, lead in plan.still_early {
@@ -87,31 +131,28 @@ fn pass_list(title: Str, rows: [Row], by_copper: Bool, by_timing: Bool) -> Text 
   if names.is_empty() { "{title} (0)\n" } else { "{title} ({names.size}): {names.join(", ")}\n" }
 }
 
-// Has a line for each signal and receiver. A group that gives `receiver` has no column for it.
-fn table_of(rows: [Row]) -> Text {
-  var cells: List<List<Text>> = [
-    ["signal", "receiver", "copper mm", "old check", "path mm", "delay ps", "early ps", "timing"],
-  ]
+const result_titles: List<Text> = [
+  "copper mm", "old check", "path mm", "delay ps", "early ps", "timing",
+]
 
-  for row in rows {
-    old_word: Text = if row.copper.passes { "pass" } else { "fail" }
-    for i, receiver in row.receivers {
-      timing: List<Text> = match row.verdict {
-        :timed(standings, _) => timing_cells(standings[i])
-        :faulty(fault) => ["-", "-", "-", fault_word(fault)]
-      }
+const result_alignments: List<unicode.Align> = [:right, :left, :right, :right, :right, :left]
 
-      cells.push([row.name, receiver else "", millimeters(row.copper.copper_nm), old_word] + timing)
-    }
+// Each line of `cells` has a name for each of `name_titles`, and then its results.
+fn table_lines(name_titles: [Text], take cells: List<List<Text>>) -> List<Text> {
+  cells.insert(0, name_titles + result_titles)
+  alignments = List.filled(name_titles.size, unicode.Align.left) + result_alignments
+  unicode.format_table(cells, alignments).lines().map(line => "{line}")
+}
+
+// What the two checks say about the signal at one of its receivers.
+fn result_cells(row: Row, receiver: Size) -> List<Text> {
+  old_word: Text = if row.copper.passes { "pass" } else { "fail" }
+  timing: List<Text> = match row.verdict {
+    :timed(standings, _) => timing_cells(standings[receiver])
+    :faulty(fault) => ["-", "-", "-", fault_word(fault)]
   }
 
-  var alignments: List<unicode.Align> = [:left, :left, :right, :left, :right, :right, :right, :left]
-  if not rows.any(row => row.names_its_receivers()) {
-    for edit line in cells { _ = line.remove(1) }
-    _ = alignments.remove(1)
-  }
-
-  unicode.format_table(cells, alignments)
+  [millimeters(row.copper.copper_nm), old_word] + timing
 }
 
 // A lead is rounded up, so that one that fails never looks equal to the tolerance.
@@ -130,15 +171,11 @@ table fault_word(fault: Fault) -> Text {
   :looped(_) => "LOOPED"
 }
 
-fn describe_fault(fault: Fault, receivers: [Name?], layers: [Layer]) -> Text {
+fn describe_fault(fault: Fault, layers: [Layer]) -> Text {
   match fault {
-    :gap(end, missed) => {
-      stop = "broken: the copper from its sender stops at {place(end, layers)}"
-      names = missed.filter_map(index => receivers[index])
-      if names.is_empty() { stop } else { "{stop}, short of {names.join(", ")}" }
-    }
-    :loose(start) => "broken: the copper at {place(start, layers)} isn't joined to its route"
-    :looped(point) => "looped: there's a loop through {place(point, layers)}"
+    :gap(end, _) => "is broken: the copper from its sender stops at {place(end, layers)}"
+    :loose(start) => "is broken: the copper at {place(start, layers)} isn't joined to its route"
+    :looped(point) => "is looped: there's a loop through {place(point, layers)}"
   }
 }
 
