@@ -5,7 +5,8 @@
 import cli
 import io
 import system
-import ./board { Board, Invalid }
+import ./board { Invalid }
+import ./board_reader { read_board }
 import ./delays { Delays }
 import ./findings { check_board }
 import ./matching { check_group, is_matched }
@@ -34,7 +35,7 @@ fn mistake_in(file: cli.File, invalid: Invalid) -> Failure {
 fn run(options: Options) -> Bool {
   // Every group counts, and the old checker has no say.
   claim if succeeds {
-    any Board.read(_) returned layout {
+    any read_board(_) returned layout {
       any Delays.read(_, _) returned speeds {
         result == every group in layout.groups { is_matched(check_group(group, speeds)) }
       }
@@ -49,7 +50,7 @@ fn run(options: Options) -> Bool {
   }
 
   board_source = read_file(options.board)
-  layout = Board.read(board_source) catch e { fail mistake_in(options.board, e) }
+  layout = read_board(board_source) catch e { fail mistake_in(options.board, e) }
   delays_source = read_file(options.delays)
   speeds = Delays.read(delays_source, layout.layers) catch e { fail mistake_in(options.delays, e) }
 

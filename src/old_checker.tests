@@ -1,10 +1,11 @@
 import random
+import ./board_reader { read_board }
 import ./geometry { Coordinate, Point, Segment }
 import ./sample_boards { Drawing, Plane, SampleGroup, board_file, straight }
 
 const matched: [u8] = embed "../boards/matched.json"
 
-fn totals() -> Map<Text, CopperTotal> { copper_totals(Board.read(matched), matched) }
+fn totals() -> Map<Text, CopperTotal> { copper_totals(read_board(matched), matched) }
 
 test "the Python checker adds up traces and vias" {
   expect totals().values() == [
@@ -14,7 +15,7 @@ test "the Python checker adds up traces and vias" {
 }
 
 test "an exception in Python is a failure" {
-  expect copper_totals(Board.read(matched), "[]") fails CheckerFailed { .. }
+  expect copper_totals(read_board(matched), "[]") fails CheckerFailed { .. }
 }
 
 test "an answer about other signals is refused" {
@@ -25,7 +26,7 @@ test "an answer about other signals is refused" {
 
 fn total_of(drawing: Drawing) -> Int {
   source = board_file([SampleGroup { tolerance_ps: 0, signals: [drawing] }])
-  copper_totals(Board.read(source), source).values()[0].copper_nm
+  copper_totals(read_board(source), source).values()[0].copper_nm
 }
 
 // The report rounds a total to a micrometer, which could hide a difference that changes a verdict.

@@ -13,7 +13,7 @@ fn board_with(groups: Str) -> Text {
 }
 
 fn refusal(source: Str) -> Text {
-  _ = Board.read(source) catch e { return e.message }
+  _ = read_board(source) catch e { return e.message }
   "accepted"
 }
 
@@ -37,7 +37,7 @@ test "traces and vias become segments, to the nanometer" {
     segments,
   }
 
-  expect Board.read(board_with(group)).groups
+  expect read_board(board_with(group)).groups
     == [Group { name: "bus", tolerance: 2.5, signals: [signal] }]
 }
 
@@ -81,7 +81,7 @@ fn bus_with(fields: [Text]) -> Text {
 }
 
 test "receivers keep their names and their order" {
-  expect Board.read(bus_with([listing("{u2}, {u1}")])).groups[0].signals[0].receivers == [
+  expect read_board(bus_with([listing("{u2}, {u1}")])).groups[0].signals[0].receivers == [
     Receiver { name: "U2", at: Point { x: 1_000_000, y: 0, depth: 1_600_000 } },
     Receiver { name: "U1", at: Point { x: 1_000_000, y: 0, depth: 0 } },
   ]
@@ -129,7 +129,7 @@ test "parts may be left out, and may share a place, or a name with another signa
   part = Part { name: "R1", at: Point { x: 500_000, y: 0, depth: 0 }, delay: 9.001 }
   source =
     bus_with([single, with_parts(""), with_parts(r1), with_parts("{r1}, {r1.replace("R1", "C1")}")])
-  expect Board.read(source).groups[0].signals.map(signal => signal.parts)
+  expect read_board(source).groups[0].signals.map(signal => signal.parts)
     == [[], [], [part], [part, Part { ..part, name: "C1" }]]
 }
 
@@ -191,5 +191,5 @@ test "damaged input is read or refused, without a panic" (position: u16, new_byt
   var source = board_with(group).into_bytes()
   index = Int(position) % source.size
   if new_byte is some(byte) { source[index] = byte } else { source.truncate(index) }
-  _ = Board.read(source) catch _ { return }
+  _ = read_board(source) catch _ { return }
 }
