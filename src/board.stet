@@ -11,6 +11,23 @@ pub type Name = GivenName where not has_stray_space(it)
 
 fn has_stray_space(name: Str) -> Bool { name.starts_with(" ") or name.ends_with(" ") }
 
+// Makes a Name, or refuses the file. `kind` says what it's the name of, for the message.
+pub fn read_name(kind: Str, given: GivenName) -> Name {
+  claim fails == has_stray_space(given)
+  claim if succeeds { result == given }
+
+  refuse_stray_space(kind, given)
+  given
+}
+
+pub fn refuse_stray_space(kind: Str, name: Str) {
+  claim fails == has_stray_space(name)
+
+  if has_stray_space(name) {
+    fail Invalid { message: "the {kind} name \"{name}\" begins or ends with a space" }
+  }
+}
+
 pub type Picoseconds = Decimal(3)
 pub type GivenDelay = Picoseconds where 0 <= it <= 1_000_000
 
@@ -60,14 +77,6 @@ pub spec fn Board.is_relisted_as(self, other: Board) -> Bool {
 
 // A mistake in one of the user's files.
 pub data Invalid { message: Text }
-
-pub fn refuse_stray_space(kind: Str, name: Str) {
-  claim fails == has_stray_space(name)
-
-  if has_stray_space(name) {
-    fail Invalid { message: "the {kind} name \"{name}\" begins or ends with a space" }
-  }
-}
 
 pub fn depth_of(layers: [Layer], name: Str) -> Depth? {
   layers.first_where(layer => layer.name == name)?.depth

@@ -3,7 +3,7 @@
 import json { Json }
 import ./board {
   Board, GivenDelay, GivenName, Group, Invalid, Layer, Name, Part, Receiver, Signal, depth_of,
-  refuse_stray_space,
+  read_name,
 }
 import ./geometry { Millimeters, Point, Segment }
 import ./route { trace_routes }
@@ -56,9 +56,9 @@ pub fn read_board(source: [u8]) -> Board {
 fn read_layers(depths: Map<Text, Distance>) -> List<Layer> {
   var layers = List<Layer>()
   for key, distance in depths {
-    name = GivenName.of(key)
+    given = GivenName.of(key)
       else fail Invalid { message: "a layer's name is blank or has control characters" }
-    refuse_stray_space("layer", name)
+    name = read_name("layer", given)
     if layers.first_where(layer => layer.depth == distance.units) is some(other) {
       fail Invalid { message: "layers {other.name} and {name} have the same depth" }
     }
@@ -78,21 +78,19 @@ fn refuse_repeats(kind: Str, names: [GivenName]) {
 }
 
 fn read_group(entry: GroupEntry, layers: [Layer]) -> Group {
-  refuse_stray_space("group", entry.name)
-  if entry.signals.is_empty() {
-    fail Invalid { message: "group {entry.name} has no signals" }
-  }
+  name = read_name("group", entry.name)
+  if entry.signals.is_empty() { fail Invalid { message: "group {name} has no signals" } }
 
   signals = entry.signals.map(signal => read_signal(signal, layers) catch e {
     fail Invalid { message: "signal {signal.name}: {e.message}" }
   })
 
   if 0 < entry.signals.count(signal => signal.receiver is none) < signals.size {
-    fail Invalid { message: "group {entry.name} mixes receiver and receivers" }
+    fail Invalid { message: "group {name} mixes receiver and receivers" }
   }
 
   if signals.size > 1 { refuse_unshared_receivers(signals) }
-  Group { name: entry.name, tolerance: entry.tolerance_ps, signals }
+  Group { name, tolerance: entry.tolerance_ps, signals }
 }
 
 // A misspelled receiver would be compared with nothing, and so would always pass.
@@ -114,7 +112,7 @@ fn refuse_unshared_receivers(signals: [Signal]) {
 }
 
 fn read_signal(entry: SignalEntry, layers: [Layer]) -> Signal {
-  refuse_stray_space("signal", entry.name)
+  name = read_name("signal", entry.name)
   sender = point_on(layers, entry.sender.layer, entry.sender.at)
   receivers = read_receivers(entry, layers)
   refuse_shared_places(sender, receivers)
@@ -135,7 +133,7 @@ fn read_signal(entry: SignalEntry, layers: [Layer]) -> Signal {
   }
 
   parts = read_parts(entry.parts, layers)
-  signal = Signal { name: entry.name, sender, receivers, segments, parts }
+  signal = Signal { name, sender, receivers, segments, parts }
   refuse_stray_parts(signal)
   signal
 }
@@ -143,12 +141,12 @@ fn read_signal(entry: SignalEntry, layers: [Layer]) -> Signal {
 fn read_parts(entries: [PartEntry], layers: [Layer]) -> List<Part> {
   refuse_repeats("parts", entries.map(entry => entry.name))
   entries.map(entry => {
-    refuse_stray_space("part", entry.name)
+    name = read_name("part", entry.name)
     at = point_on(layers, entry.layer, entry.at) catch e {
-      fail Invalid { message: "part {entry.name}: {e.message}" }
+      fail Invalid { message: "part {name}: {e.message}" }
     }
 
-    Part { name: entry.name, at, delay: entry.ps }
+    Part { name, at, delay: entry.ps }
   })
 }
 
@@ -164,9 +162,9 @@ fn read_receivers(entry: SignalEntry, layers: [Layer]) -> List<Receiver> {
   pads = entry.receivers else fail Invalid { message: "it has neither receiver nor receivers" }
   if pads.is_empty() { fail Invalid { message: "its list of receivers is empty" } }
   refuse_repeats("receivers", pads.map(pad => pad.name))
-  pads.map(pad => {
-    refuse_stray_space("receiver", pad.name)
-    Receiver { name: pad.name, at: point_on(layers, pad.layer, pad.at) }
+  pads.map(pad => Receiver {
+    name: read_name("receiver", pad.name),
+    at: point_on(layers, pad.layer, pad.at),
   })
 }
 
@@ -205,8 +203,12 @@ fn refuse_stray_parts(signal: Signal) {
   }
 }
 
-fn point_on(layers: [Layer], layer: Str, at: [Offset; 2]) -> Point {
-  refuse_stray_space("layer", layer)
-  depth = depth_of(layers, layer) else fail Invalid { message: "there's no layer named {layer}" }
+fn point_on(layers: [Layer], layer: GivenName, at: [Offset; 2]) -> Point {
+  // Every layer has a Name, so only one that isn't found can have a stray space.
+  depth = depth_of(layers, layer) else {
+    name = read_name("layer", layer)
+    fail Invalid { message: "there's no layer named {name}" }
+  }
+
   Point { x: at[0].units, y: at[1].units, depth }
 }

@@ -1,7 +1,9 @@
 // The user's delays for each layer and each passage between layers, and the time that a route
 // takes.
 import json { Json }
-import ./board { GivenDelay, GivenName, Invalid, Layer, depth_of, name_at, refuse_stray_space }
+import ./board {
+  GivenDelay, GivenName, Invalid, Layer, depth_of, name_at, read_name, refuse_stray_space,
+}
 import ./geometry { Depth, Point, Segment }
 import ./route { Route }
 
@@ -29,7 +31,9 @@ data PassageEntry { between: [GivenName; 2], ps: GivenDelay }
 // The file may also name layers that this board doesn't have, so that boards can share it.
 pub fn Delays.read(source: [u8], layers: [Layer]) -> Delays {
   file = json.decode_strict<DelaysFile>(source) catch e { fail Invalid { message: "{e}" } }
-  for name, _ in file.layers_ps_per_mm { refuse_stray_space("layer", name) }
+
+  // These keys needn't be Names, since one that's blank is only another layer that the board lacks.
+  for key, _ in file.layers_ps_per_mm { refuse_stray_space("layer", key) }
 
   var delays = Delays { layers: copy layers, rates: Map(), passages: Map() }
   for layer in layers {
@@ -38,8 +42,7 @@ pub fn Delays.read(source: [u8], layers: [Layer]) -> Delays {
   }
 
   for passage in file.passages {
-    for name in passage.between { refuse_stray_space("layer", name) }
-    [a, b] = passage.between
+    (a, b) = (read_name("layer", passage.between[0]), read_name("layer", passage.between[1]))
     if a == b {
       fail Invalid { message: "a passage goes from {a} to itself" }
     }
