@@ -177,7 +177,7 @@ pub fn Run.has(self, point: Point) -> Bool {
   @from <= point <= @to and @vector().cross(point.minus(@from)) == [0, 0, 0]
 }
 
-// A part of a nanometer, in its lowest terms.
+// Less than a nanometer, in its lowest terms.
 type Fraction { numerator: Int = 0, denominator: Int = 1 }
   claim 0 <= @numerator < @denominator and are_coprime(@numerator, @denominator)
 
@@ -187,8 +187,8 @@ spec fn are_coprime(a: Int, b: Int) -> Bool {
   a + b > 0 and every k in 2..=a + b { not (divides(k, a) and divides(k, b)) }
 }
 
-// The numerator of `whole_part` plus this fraction.
-spec fn Fraction.scaled(self, whole_part: Int) -> Int { whole_part * @denominator + @numerator }
+// The numerator of `floor` plus this fraction.
+spec fn Fraction.scaled(self, floor: Int) -> Int { floor * @denominator + @numerator }
 
 // An exact place, which may be between whole nanometers, as where two slanted traces cross. `point`
 // is that place rounded down.
@@ -249,8 +249,8 @@ spec fn Spot.is_in_line(self, from: Point, to: Point) -> Bool {
     == @y_excess.scaled(@point.y - from.y) * @x_excess.denominator * (to.x - from.x)
 }
 
-spec fn is_within(whole_part: Int, excess: Fraction, a: Int, b: Int) -> Bool {
-  min(a, b) <= whole_part and whole_part + excess.numerator.sign() <= max(a, b)
+spec fn is_within(floor: Int, excess: Fraction, a: Int, b: Int) -> Bool {
+  min(a, b) <= floor and floor + excess.numerator.sign() <= max(a, b)
 }
 
 pub spec fn Run.is_parallel_to(self, other: Run) -> Bool {
@@ -279,18 +279,19 @@ pub fn Run.meeting(self, other: Run) -> Spot? {
     return none
   }
 
-  // They meet `part / whole` of the way along this run, and `other_part / whole` along the other.
+  // They meet `portion / whole` of the way along this run, and `other_portion / whole` along the
+  // other.
   whole = normal[axis].abs()
-  part = between.cross(other.vector())[axis] * normal[axis].sign()
-  other_part = between.cross(along)[axis] * normal[axis].sign()
-  prove @crossing(other, axis) == Crossing { part, other_part, whole }
-  if not (0 <= part <= whole and 0 <= other_part <= whole) { return none }
+  portion = between.cross(other.vector())[axis] * normal[axis].sign()
+  other_portion = between.cross(along)[axis] * normal[axis].sign()
+  prove @crossing(other, axis) == Crossing { portion, other_portion, whole }
+  if not (0 <= portion <= whole and 0 <= other_portion <= whole) { return none }
 
-  (x, x_excess) = share(along.x, part, whole)
-  (y, y_excess) = share(along.y, part, whole)
+  (x, x_excess) = share(along.x, portion, whole)
+  (y, y_excess) = share(along.y, portion, whole)
 
   // One of the two is a trace, so this one is exact.
-  (depth, _depth_excess) = share(along.depth, part, whole)
+  (depth, _depth_excess) = share(along.depth, portion, whole)
   point = Point { x: @from.x + x, y: @from.y + y, depth: @from.depth + depth }
   spot = Spot { point, x_excess, y_excess }
   proof shares_reach_the_crossing(self, other, axis, spot, _depth_excess)
@@ -304,13 +305,13 @@ fn Run.is_near(self, other: Run) -> Bool {
     and min(other.from.y, other.to.y) <= max(@from.y, @to.y)
 }
 
-// Returns `span * part / whole`, as whole nanometers and what's left over.
-fn share(span: Span, part: Int, whole: Int) -> (Int, Fraction) {
-  require 0 <= part <= whole, whole > 0
+// Returns `span * portion / whole`, as whole nanometers and what's left over.
+fn share(span: Span, portion: Int, whole: Int) -> (Int, Fraction) {
+  require 0 <= portion <= whole, whole > 0
 
-  claim is_share(result.0, result.1, 0, span, part, whole)
+  claim is_share(result.0, result.1, 0, span, portion, whole)
 
-  scaled = i128(span) * part
+  scaled = i128(span) * portion
   left_over = Int(scaled.floor_mod(whole))
   common = left_over.gcd(whole)
   proof gcd_leaves_lowest_terms(left_over, whole)
@@ -330,19 +331,19 @@ pub fn Approach.is_nearer(self, other: Approach) -> Bool {
 pub fn Segment.approach_to(self, target: Point) -> Approach {
   (along, away) = (@to.minus(@from), target.minus(@from))
 
-  // The segment's line passes the target `part / whole` of the way along.
-  (part, whole) = (away.dot(along), along.dot(along))
-  if not (0 < part < whole) {
-    end = if part <= 0 { @from } else { @to }
+  // The segment's line passes the target `portion / whole` of the way along.
+  (portion, whole) = (away.dot(along), along.dot(along))
+  if not (0 < portion < whole) {
+    end = if portion <= 0 { @from } else { @to }
     return Approach { point: end, square: target.minus(end).dot(target.minus(end)) }
   }
 
   point = Point {
-    x: @from.x + Int((i128(along.x) * part).floor_div(whole)),
-    y: @from.y + Int((i128(along.y) * part).floor_div(whole)),
-    depth: @from.depth + Int((i128(along.depth) * part).floor_div(whole)),
+    x: @from.x + Int((i128(along.x) * portion).floor_div(whole)),
+    y: @from.y + Int((i128(along.y) * portion).floor_div(whole)),
+    depth: @from.depth + Int((i128(along.depth) * portion).floor_div(whole)),
   }
 
-  scaled = i128(away.dot(away)) * whole - i128(part) * part
+  scaled = i128(away.dot(away)) * whole - i128(portion) * portion
   Approach { point, square: Int(scaled / whole), left_over: Int(scaled % whole), whole }
 }

@@ -50,15 +50,15 @@ proof fn line_has_least_step(run: Run) {
   }
 }
 
-proof fn holds_part_of_its_line(run: Run, spot: Spot) {
+proof fn holds_a_stretch_of_its_line(run: Run, spot: Spot) {
   claim run.holds(spot)
     == (run.line().passes(spot) and run.from.rank() <= spot.rank() <= run.to.rank())
 
-  (part, whole) = run.progress(spot)
+  (portion, whole) = run.progress(spot)
   passes_what_it_reaches(run, spot)
   if run.holds(spot) { reaches_what_it_holds(run, spot) }
-  if run.reaches(spot, part, whole) {
-    holds_what_it_reaches(run, spot, part, whole)
+  if run.reaches(spot, portion, whole) {
+    holds_what_it_reaches(run, spot, portion, whole)
     rank_follows_progress(run, spot)
   }
 }
@@ -122,23 +122,23 @@ proof fn reaches_along_a_trace(run: Run, spot: Spot) {
 }
 
 proof fn rank_follows_progress(run: Run, spot: Spot) {
-  spec part = run.progress(spot).0
+  spec portion = run.progress(spot).0
   spec whole = run.progress(spot).1
 
-  require run.reaches(spot, part, whole)
+  require run.reaches(spot, portion, whole)
 
-  claim (run.from.rank() <= spot.rank() <= run.to.rank()) == (0 <= part <= whole)
+  claim (run.from.rank() <= spot.rank() <= run.to.rank()) == (0 <= portion <= whole)
 
-  share_is_within(spot.point.x, spot.x_excess, run.from.x, run.to.x, part, whole)
-  share_is_within(spot.point.y, spot.y_excess, run.from.y, run.to.y, part, whole)
-  share_is_within(spot.point.depth, Fraction {}, run.from.depth, run.to.depth, part, whole)
-  if part == whole { reaches_one_spot(run, spot, Spot.at(run.to), part, whole) }
+  share_is_within(spot.point.x, spot.x_excess, run.from.x, run.to.x, portion, whole)
+  share_is_within(spot.point.y, spot.y_excess, run.from.y, run.to.y, portion, whole)
+  share_is_within(spot.point.depth, Fraction {}, run.from.depth, run.to.depth, portion, whole)
+  if portion == whole { reaches_one_spot(run, spot, Spot.at(run.to), portion, whole) }
 }
 
 proof fn line_passes_its_ends(run: Run) {
   claim run.line().passes(Spot.at(run.from)) and run.line().passes(Spot.at(run.to))
 
-  holds_part_of_its_line(run, Spot.at(run.to))
+  holds_a_stretch_of_its_line(run, Spot.at(run.to))
 }
 
 proof fn parallels_have_one_step(a: Run, b: Run) {
@@ -267,7 +267,7 @@ proof fn holds_what_it_covers(run: Run, segment: Segment, spot: Spot) {
 
   Segment { from, to } = segment.oriented()
   two_points_fix_a_line(run, from, to)
-  holds_part_of_its_line(Run { from, to }, spot)
+  holds_a_stretch_of_its_line(Run { from, to }, spot)
   prove spot.is_in_line(from, to) == spot.is_in_line(to, from)
 }
 
@@ -280,7 +280,7 @@ proof fn runs_are_the_copper(runs: [Run], segments: [Segment], spot: Spot) {
   prove every run in runs {
     if run.holds(spot) { is_copper(spot, segments) }
   } by {
-    holds_part_of_its_line(run, spot)
+    holds_a_stretch_of_its_line(run, spot)
     prove every segment in segments {
       if run.covers(segment) and segment.low() <= spot.rank() <= segment.high() {
         spot.is_on(segment.from, segment.to)
@@ -296,7 +296,7 @@ proof fn runs_are_the_copper(runs: [Run], segments: [Segment], spot: Spot) {
     }
   } by {
     holds_what_it_covers(run, segment, spot)
-    holds_part_of_its_line(run, spot)
+    holds_a_stretch_of_its_line(run, spot)
   }
 }
 
@@ -320,8 +320,8 @@ proof fn no_touching(a: Run, b: Run) {
   prove every spot: Spot {
     not (a.is_parallel_to(b) and a.holds(spot) and b.holds(spot))
   } by {
-    holds_part_of_its_line(a, spot)
-    holds_part_of_its_line(b, spot)
+    holds_a_stretch_of_its_line(a, spot)
+    holds_a_stretch_of_its_line(b, spot)
     if a.is_parallel_to(b) and a.holds(spot) and b.holds(spot) {
       parallels_that_touch_have_one_line(a, b, spot)
     }
@@ -393,13 +393,13 @@ pub proof fn run_is_included(
   }
 }
 
-pub proof fn holds_what_it_includes(run: Run, part: Run, spot: Spot) {
-  require run.includes(part), part.holds(spot)
+pub proof fn holds_what_it_includes(run: Run, inner: Run, spot: Spot) {
+  require run.includes(inner), inner.holds(spot)
 
   claim run.holds(spot)
 
-  holds_part_of_its_line(run, spot)
-  holds_part_of_its_line(part, spot)
+  holds_a_stretch_of_its_line(run, spot)
+  holds_a_stretch_of_its_line(inner, spot)
 }
 
 pub proof fn holds_the_same_between(run: Run, inner: Run, a: Spot, b: Spot, point: Point) {
@@ -408,8 +408,8 @@ pub proof fn holds_the_same_between(run: Run, inner: Run, a: Spot, b: Spot, poin
   claim run.holds(Spot.at(point)) == inner.holds(Spot.at(point))
 
   spot = Spot.at(point)
-  holds_part_of_its_line(run, spot)
-  holds_part_of_its_line(inner, spot)
+  holds_a_stretch_of_its_line(run, spot)
+  holds_a_stretch_of_its_line(inner, spot)
   passes_what_it_reaches(inner, spot)
   if inner.from.depth == inner.to.depth { reaches_along_a_trace(inner, spot) }
   prove point.is_between(a, b)
@@ -428,6 +428,6 @@ pub proof fn a_turn_stays_a_turn(
 
   claim not (other.includes(runs[i]) and other.includes(runs[j]))
 
-  holds_part_of_its_line(runs[i], spot)
-  holds_part_of_its_line(runs[j], spot)
+  holds_a_stretch_of_its_line(runs[i], spot)
+  holds_a_stretch_of_its_line(runs[j], spot)
 }
