@@ -75,32 +75,32 @@ fn FlyBy.lead(self, index: Int, group: [FlyBy]) -> Int {
 }
 
 // A section is the way to a visit's branch, or its stub. The last stub doesn't branch.
-data Part { visit: Int, is_stub: Bool, leads_to: List<Int> }
+data Section { visit: Int, is_stub: Bool, leads_to: List<Int> }
 
-fn FlyBy.parts(self) -> List<Part> {
-  var parts = List<Part>()
+fn FlyBy.sections(self) -> List<Section> {
+  var sections = List<Section>()
   for visit, one in @visits {
-    parts.push(Part { visit, is_stub: false, leads_to: @listed.filter(i => i >= visit) })
+    sections.push(Section { visit, is_stub: false, leads_to: @listed.filter(i => i >= visit) })
     if one.stub > 0 and visit < @visits.size - 1 {
-      parts.push(Part { visit, is_stub: true, leads_to: [visit] })
+      sections.push(Section { visit, is_stub: true, leads_to: [visit] })
     }
   }
 
-  parts.sorted_by(
-    part => (-part.leads_to.size, @listed.find(part.leads_to[0]) else panic("it's listed"))
+  sections.sorted_by(
+    section => (-section.leads_to.size, @listed.find(section.leads_to[0]) else panic("it's listed"))
   )
 }
 
-fn FlyBy.plane_of(self, part: Part) -> Plane {
-  visit = @visits[part.visit]
-  on_top = visit.on_top + if part.visit == @visits.size - 1 { visit.stub } else { 0 }
-  if part.is_stub or on_top >= visit.below { :top } else { visit.plane }
+fn FlyBy.plane_of(self, section: Section) -> Plane {
+  visit = @visits[section.visit]
+  on_top = visit.on_top + if section.visit == @visits.size - 1 { visit.stub } else { 0 }
+  if section.is_stub or on_top >= visit.below { :top } else { visit.plane }
 }
 
-fn FlyBy.lengthened(self, part: Part, plane: Plane, added: Int) -> FlyBy {
+fn FlyBy.lengthened(self, section: Section, plane: Plane, added: Int) -> FlyBy {
   var longer = self
-  edit visit = longer.visits[part.visit]
-  if part.is_stub {
+  edit visit = longer.visits[section.visit]
+  if section.is_stub {
     visit.stub += added
   } else if plane == :top {
     visit.on_top += added
@@ -114,19 +114,19 @@ fn FlyBy.lengthened(self, part: Part, plane: Plane, added: Int) -> FlyBy {
 // Returns the advice, without the signal's name, and the signal once that has been followed.
 fn FlyBy.advised(self, group: [FlyBy], tolerance: Int) -> (List<Text>, FlyBy) {
   var lines = List<Text>(), now = self
-  for part in @parts() {
-    plane = @plane_of(part)
+  for section in @sections() {
+    plane = @plane_of(section)
     var added = 0, longer = now
     loop {
-      next = longer.lengthened(part, plane, 1)
-      if part.leads_to.any(i => next.lead(i, group) < 0) { break }
+      next = longer.lengthened(section, plane, 1)
+      if section.leads_to.any(i => next.lead(i, group) < 0) { break }
       (added, longer) = (added + 1, next)
     }
 
-    early = part.leads_to.filter(i => now.lead(i, group) > tolerance)
+    early = section.leads_to.filter(i => now.lead(i, group) > tolerance)
     if added > 0
-        and (early == part.leads_to or early.any(i => longer.lead(i, group) <= tolerance)) {
-      chips = part.leads_to.map(i => @visits[i].chip).join(", ")
+        and (early == section.leads_to or early.any(i => longer.lead(i, group) <= tolerance)) {
+      chips = section.leads_to.map(i => @visits[i].chip).join(", ")
       lines.push(
         "needs another {thousandths(added)} mm on {plane.name}, in the section for {chips}"
       )

@@ -34,7 +34,7 @@ test "dead ends aren't part of the route" {
   expect across(straight + dead_end) == through([at(0, 0), at(10, 0)])
 }
 
-test "the unused part of a via is a dead end" {
+test "the unused end of a via is a dead end" {
   segments = path([at(0, 0), at(0, 0, 9)]) + path([at(0, 0, 2), at(10, 0, 2)])
   expect trace_route(at(0, 0), at(10, 0, 2), segments)
     == through([at(0, 0), at(0, 0, 2), at(10, 0, 2)])
@@ -63,7 +63,7 @@ test "a gap is reported where the sender's copper stops" {
     == :faulty(:gap(at(4, 0), [0]))
 }
 
-test "a gap isn't reported at the sender or a corner, where the copper carries on" {
+test "a gap is where its sides come closest, even if other copper is nearer the receiver" {
   detour = path([at(0, 0), at(0, 10), at(5, 10)]) + path([at(6, 10), at(10, 10), at(10, 0)])
   expect across(detour) == :faulty(:gap(at(5, 10), [0]))
 
@@ -86,7 +86,7 @@ test "a route has no corner at a receiver that it only passes" {
     ]
 }
 
-test "the copper may stop at a receiver that it reaches, but not at one where it carries on" {
+test "a gap is where its sides come closest, wherever the receivers that are reached are" {
   broken = path([at(0, 0), at(4, 0), at(4, 3)]) + path([at(4, 4), at(4, 9)])
   reached = each(at(2, 0), at(4, 0), at(4, 3))
   expect trace_routes(at(0, 0), [reached, at(4, 9)], broken) == :faulty(:gap(at(4, 3), [1]))
