@@ -32,6 +32,15 @@ pub fn single_spaced(outcome: CommandResult) -> List<Text> {
   outcome.stdout.lines().map(line => line.words().list().join(" "))
 }
 
+const readme: Str = embed "../README.md"
+const dead_end: Str = embed "../boards/dead_end.json"
+
+test "README.md shows its example's two files, and the whole report" with scenarios {
+  outcome = check(dead_end)
+  expect outcome.exit_code == 1
+  for shown in [dead_end, sample_delays, outcome.stdout] { expect readme.contains("\n{shown}```") }
+}
+
 test "a matched board exits with 0" with scenarios {
   expect check(matched) == CommandResult { stdout: matched_report }
 }

@@ -10,6 +10,7 @@ expect_report() {
   test "$code" = "$2"
 }
 
+expect_report dead_end 1
 expect_report matched 0
 expect_report memory 1
 expect_report faults 1
