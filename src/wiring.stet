@@ -189,6 +189,7 @@ pub fn Wiring.reach(self, sender: Point, receivers: [Point]) -> Reach {
     joined_alike(self, pad(sender), :run(index))
   }
 
+  // The forest and the copper agree about each receiver too.
   prove every i, receiver in receivers {
     is_reached[goals[i]] == are_joined(@runs, pad(sender), pad(receiver))
   } by {

@@ -68,6 +68,8 @@ proof fn share_is_within(n: Int, excess: Fraction, start: Int, end: Int, portion
   }
 
   (offset, span) = (excess.scaled(n - start), (end - start) * excess.denominator)
+
+  // Multiplying through by the denominator leaves only whole numbers to compare.
   prove is_within(n, excess, start, end) == (min(0, span) <= offset <= max(0, span))
 }
 
