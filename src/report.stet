@@ -27,22 +27,22 @@ fn group_text(group: GroupFindings, layers: [Layer], delays: Delays) -> Text {
       + remedy_lines(rows, row => [remedy_for_one(row, exactly(tolerance), layers, delays)])
   }
 
-  "{name}: {outcome} within {tolerance} ps\n  {body.join("\n  ")}\n"
+  "{name}: {outcome} within {tolerance} ps\n{body}"
 }
 
 // Each remedy follows its signal's name.
-fn remedy_lines(rows: [Row], remedies: fn(Row) -> List<Text>) -> List<Text> {
-  var lines = List<Text>()
+fn remedy_lines(rows: [Row], remedies: fn(Row) -> List<Text>) -> Text {
+  var lines = ""
   for row in rows {
     if row.verdict.passes() { continue }
-    for remedy in remedies(row) { lines.push("{row.name} {remedy}") }
+    for remedy in remedies(row) { lines.add("  {row.name} {remedy}\n") }
   }
 
   lines
 }
 
 // A group that gives `receiver` has a line for each signal.
-fn table_for_one(rows: [Row]) -> List<Text> {
+fn table_for_one(rows: [Row]) -> Text {
   table_lines(["signal"], rows.map(row => [row.name] + result_cells(row, 0)))
 }
 
@@ -65,10 +65,10 @@ fn describe_choices(standing: Standing, tolerance: Delay, layers: [Layer], delay
 }
 
 // A group that gives `receivers` has a line for each signal and receiver.
-fn table_for_several(rows: [Row]) -> List<Text> {
+fn table_for_several(rows: [Row]) -> Text {
   var cells = List<List<Text>>()
   for row in rows {
-    for i, receiver in receiver_names(row) {
+    for i, receiver in take receiver_names(row) {
       cells.push([row.name, receiver] + result_cells(row, i))
     }
   }
@@ -138,10 +138,12 @@ const result_titles: List<Text> = [
 const result_alignments: List<unicode.Align> = [:right, :left, :right, :right, :right, :left]
 
 // Each line of `cells` has a name for each of `name_titles`, and then its results.
-fn table_lines(name_titles: [Text], take cells: List<List<Text>>) -> List<Text> {
+fn table_lines(name_titles: [Text], take cells: List<List<Text>>) -> Text {
   cells.insert(0, name_titles + result_titles)
   alignments = List.filled(name_titles.size, unicode.Align.left) + result_alignments
-  unicode.format_table(cells, alignments).lines().map(line => "{line}")
+  var lines = ""
+  for line in unicode.format_table(cells, alignments).lines() { lines.add("  {line}\n") }
+  lines
 }
 
 // What the two checks say about the signal at one of its receivers.
